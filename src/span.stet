@@ -1,0 +1,179 @@
+// What can be built from some mixtures, going by their recipes alone. This is linear algebra over
+// GF(2), in which adding is exclusive-or.
+
+// A recipe has a bit for each block, so this many blocks can be mixed together.
+pub const width = 64
+
+// Says which blocks went into a mixture: block i did if bit i is set.
+pub type Recipe = u64
+
+// Says which rows of a span to combine: row i if bit i is set.
+pub type Pick = u64
+
+pub type Position = Int where 0 <= it < width
+
+pub inline fn bit(at: Position) -> u64 { u64(1) << at }
+
+pub inline fn has_bit(bits: u64, at: Position) -> Bool { ((bits >> at) & 1) == 1 }
+
+// Independent recipes, in reduced row echelon form. Each has a pivot, which is a block that no
+// other row has, and is kept in the row of that number. The other rows are 0.
+pub type Span { pub readonly rows: [Recipe; width] = [0; width], pub readonly pivots: u64 = 0 }
+  claim every at in 0..width { is_reduced(@rows[at], at, @pivots) }
+
+pub spec fn is_reduced(row: Recipe, at: Position, pivots: u64) -> Bool {
+  if has_bit(pivots, at) { (row & pivots) == bit(at) } else { row == 0 }
+}
+
+// The exclusive-or of the picked rows, among the first `count`.
+pub spec fn combined(rows: [Recipe; width], pick: Pick, count: Int) -> Recipe {
+  if count <= 0 or count > width { return 0 }
+  combined(rows, pick, count - 1) ^ if has_bit(pick, count - 1) { rows[count - 1] } else { 0 }
+}
+
+// Some of the rows combine to give the recipe.
+pub spec fn Span.can_build(self, recipe: Recipe) -> Bool {
+  any pick: Pick { combined(@rows, pick, width) == recipe }
+}
+
+pub fn Span.new() -> Span {
+  claim result.pivots == 0
+
+  Span {}
+}
+
+pub fn Span.rank(self) -> Int { @pivots.count_ones() }
+
+pub simd fn Span.combine(self, pick: Pick) -> Recipe {
+  claim result == combined(@rows, pick, width)
+
+  var recipe: Recipe = 0
+  for at in 0..width {
+    invariant recipe == combined(@rows, pick, at)
+
+    recipe ^= if has_bit(pick, at) { @rows[at] } else { 0 }
+  }
+
+  recipe
+}
+
+// What's left of a recipe once the rows have cancelled all of its pivots.
+pub fn Span.remainder(self, recipe: Recipe) -> Recipe {
+  claim result == recipe ^ combined(@rows, recipe, width)
+  claim (result & @pivots) == 0
+  claim (result == 0) == @can_build(recipe)
+
+  proof pivots_show_the_pick(self, recipe, width)
+  prove every pick: Pick {
+    if combined(@rows, pick, width) == recipe { combined(@rows, recipe, width) == recipe }
+  } by {
+    pivots_show_the_pick(self, pick, width)
+    only_pivots_matter(self, pick, recipe, width)
+  }
+
+  built = @combine(recipe)
+  prove ((recipe ^ built) == 0) == (built == recipe)
+  prove if built == recipe { @can_build(recipe) }
+  recipe ^ built
+}
+
+pub fn Span.lacks(self, recipe: Recipe) -> Bool {
+  claim result == not @can_build(recipe)
+
+  @remainder(recipe) != 0
+}
+
+// Adds a recipe unless it can be built already, and returns whether it did.
+pub fn Span.add(edit self, recipe: Recipe) -> Bool {
+  claim result == not (old self).can_build(recipe)
+  claim result or self == old self
+
+  rest = @remainder(recipe)
+  if rest == 0 { return false }
+  @insert(rest)
+  true
+}
+
+// Makes a remainder the row of its lowest block, and cancels that block in the other rows.
+pub fn Span.insert(edit self, rest: Recipe) {
+  require rest != 0, (rest & @pivots) == 0
+  claim @pivots == old @pivots | bit(pivot_of(rest))
+  claim every at in 0..width { @rows[at] == row_after(old @rows[at], at, rest) }
+
+  pivot = pivot_of(rest)
+  for at in 0..width {
+    invariant every done in 0..at {
+      @rows[done] == old @rows[done] ^ if has_bit(old @rows[done], pivot) { rest } else { 0 }
+    }
+
+    invariant every left in at..width { @rows[left] == old @rows[left] }
+
+    @rows[at] ^= if has_bit(@rows[at], pivot) { rest } else { 0 }
+  }
+
+  @rows[pivot] = rest
+  @pivots |= bit(pivot)
+  prove every at in 0..width { is_reduced(@rows[at], at, @pivots) } by {
+    stays_reduced(old @rows[at], at, old @pivots, rest, pivot)
+  }
+}
+
+pub spec fn row_after(row: Recipe, at: Position, rest: Recipe) -> Recipe {
+  if rest == 0 { return row }
+  if at == pivot_of(rest) { rest } else if has_bit(row, pivot_of(rest)) { row ^ rest } else { row }
+}
+
+pub fn pivot_of(rest: Recipe) -> Position {
+  require rest != 0
+  claim has_bit(rest, result)
+
+  rest.trailing_zeros()
+}
+
+// The lowest `count` bits.
+pub fn low_bits(count: Int) -> u64 {
+  require 0 <= count <= width
+
+  if count == width { u64.max_value() } else { bit(count) - 1 }
+}
+
+proof fn pivots_show_the_pick(span: Span, pick: Pick, count: Int) {
+  require 0 <= count <= width
+  claim (combined(span.rows, pick, count) & span.pivots) == (pick & span.pivots & low_bits(count))
+
+  if count > 0 { pivots_show_the_pick(span, pick, count - 1) }
+}
+
+proof fn only_pivots_matter(span: Span, a: Pick, b: Pick, count: Int) {
+  require 0 <= count <= width, (a & span.pivots) == (b & span.pivots)
+  claim combined(span.rows, a, count) == combined(span.rows, b, count)
+
+  if count > 0 { only_pivots_matter(span, a, b, count - 1) }
+}
+
+proof fn stays_reduced(row: Recipe, at: Position, pivots: u64, rest: Recipe, pivot: Position) {
+  require is_reduced(row, at, pivots), (rest & pivots) == 0, has_bit(rest, pivot)
+  claim is_reduced(
+    if at == pivot { rest } else if has_bit(row, pivot) { row ^ rest } else { row },
+    at,
+    pivots | bit(pivot),
+  )
+
+  bit_as_mask(rest, pivot)
+  bit_as_mask(row, pivot)
+  bit_as_mask(pivots, pivot)
+  prove not has_bit(pivots, pivot)
+  prove has_bit(pivots | bit(pivot), at) == (has_bit(pivots, at) or at == pivot)
+  widen_mask(row, rest, pivots, bit(pivot))
+}
+
+proof fn bit_as_mask(bits: u64, at: Position) {
+  claim (bits & bit(at)) == if has_bit(bits, at) { bit(at) } else { 0 }
+}
+
+proof fn widen_mask(row: Recipe, rest: Recipe, pivots: u64, added: u64) {
+  require (rest & pivots) == 0, (rest & added) == added
+  claim (rest & (pivots | added)) == added
+  claim if (row & added) == 0 { (row & (pivots | added)) == (row & pivots) }
+  claim if (row & added) == added { ((row ^ rest) & (pivots | added)) == (row & pivots) }
+}
