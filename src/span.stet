@@ -83,6 +83,20 @@ pub fn Span.lacks(self, recipe: Recipe) -> Bool {
   @remainder(recipe) != 0
 }
 
+// Returns a pick that gives a recipe which `other` lacks, if any does. That's `drawn` if it will
+// do. If it won't, then it's enough to switch one row that `other` lacks.
+pub fn Span.pick_beyond(self, other: Span, drawn: Pick) -> Pick? {
+  claim if result is some(pick) { not other.can_build(combined(@rows, pick, width)) }
+
+  if other.lacks(@combine(drawn)) { return drawn }
+  for at in 0..width {
+    pick = drawn ^ bit(at)
+    if has_bit(@pivots, at) and other.lacks(@combine(pick)) { return pick }
+  }
+
+  none
+}
+
 // Adds a recipe unless it can be built already, and returns whether it did.
 pub fn Span.add(edit self, recipe: Recipe) -> Bool {
   claim result == not (old self).can_build(recipe)

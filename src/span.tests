@@ -35,3 +35,14 @@ test "a full span has each block by itself" {
   for count in reverse 1..=width { expect span.add(low_bits(count)) }
   for at in 0..width { expect span.rows[at] == bit(at) }
 }
+
+test "a pick beyond another span is found whenever there is one" (
+  ours: List<u8>,
+  theirs: List<u8>,
+  drawn: Pick,
+) {
+  var span = Span.new(), other = Span.new()
+  for bits in ours { _ = span.add(spread(bits)) }
+  for bits in theirs { _ = other.add(spread(bits)) }
+  expect (span.pick_beyond(other, drawn) is not none) == ours.any(bits => other.lacks(spread(bits)))
+}

@@ -1,0 +1,58 @@
+// What a car believes that its neighbors lack, and the choice of what to send them.
+import random { Rng }
+import ./span { Pick, Recipe, Span, combined, width }
+import ./update { Download }
+
+pub type CarId = Size
+
+// The page that a car is working on, and what it can already derive of it.
+pub data Need { page: Size, held: Span }
+
+pub data Choice { target: CarId, page: Size, pick: Pick }
+
+// Has an entry for each neighbor that has been heard from, until it says that it has decoded.
+pub type Neighbors { pub readonly needs: Map<CarId, Need> }
+
+pub spec fn Neighbors.appears_to_lack(self, id: CarId, page: Int, recipe: Recipe) -> Bool {
+  @needs.get(id) is some(need) and need.page == page and not need.held.can_build(recipe)
+}
+
+pub spec fn Neighbors.is_useful(self, choice: Choice, download: Download) -> Bool {
+  held = download.pages.get(choice.page) else return false
+  @appears_to_lack(choice.target, choice.page, combined(held.span.rows, choice.pick, width))
+}
+
+pub fn Neighbors.new() -> Neighbors { Neighbors { needs: Map() } }
+
+// A neighbor's own word replaces whatever was assumed about it.
+pub fn Neighbors.note(edit self, id: CarId, need: Need?) {
+  if need is some(reported) { @needs[id] = reported } else { _ = @needs.swap_remove(id) }
+}
+
+// Supposes that a broadcast arrived. A neighbor that missed it will say so, and one that has fallen
+// silent can't keep this car sending.
+pub fn Neighbors.assume_heard(edit self, page: Size, recipe: Recipe) {
+  for _, edit need in @needs {
+    if need.page == page { _ = need.held.add(recipe) }
+  }
+}
+
+// Draws a fresh mixture that some neighbor appears to lack. The neighbor that's furthest behind
+// comes first, since it's the least likely to have been helped by another car.
+pub fn Neighbors.choose(self, download: Download, edit rng: Rng) -> Choice? {
+  claim if result is some(choice) { @is_useful(choice, download) }
+
+  var best: Choice? = none, least = (Int.max_value(), 0)
+  drawn = rng.next()
+  for target, need in @needs {
+    invariant if best is some(choice) { @is_useful(choice, download) }
+
+    progress = (Int(need.page), need.held.rank())
+    if progress >= least { continue }
+    pick = download.pages[need.page].span.pick_beyond(need.held, drawn) else continue
+    best = Choice { target, page: need.page, pick }
+    least = progress
+  }
+
+  best
+}

@@ -1,0 +1,44 @@
+import random
+import ./update { Release }
+
+fn need_of(page: Size, recipes: [Recipe]) -> Need {
+  var held = Span.new()
+  for recipe in recipes { _ = held.add(recipe) }
+  Need { page, held }
+}
+
+fn update_of(block_count: Size) -> Download {
+  Download.of(Release { version: 1, bytes: List.filled(block_count, u8(7)) }, 1)
+}
+
+test "a silent neighbor is sent one mixture for each that it lacks, and no more" (seed: Int) {
+  download = update_of(5)
+  var rng = random.new(seed), neighbors = Neighbors.new(), sent = 0
+  neighbors.note(1, need_of(0, [0b00011, 0b10100]))
+  while neighbors.choose(download, edit rng) is some(choice) {
+    neighbors.assume_heard(choice.page, download.mix(choice.page, choice.pick).mixture.recipe)
+    sent += 1
+  }
+
+  expect sent == 3
+}
+
+test "a report undoes what was assumed, and a neighbor that has decoded is sent nothing" {
+  download = update_of(1)
+  var rng = random.new(1), neighbors = Neighbors.new()
+  neighbors.note(1, need_of(0, []))
+  neighbors.assume_heard(0, 1)
+  expect neighbors.choose(download, edit rng) is none
+  neighbors.note(1, need_of(0, []))
+  expect neighbors.choose(download, edit rng) is not none
+  neighbors.note(1, none)
+  expect neighbors.choose(download, edit rng) is none
+}
+
+test "the neighbor that's furthest behind comes first" {
+  var rng = random.new(1), neighbors = Neighbors.new()
+  neighbors.note(1, need_of(1, []))
+  neighbors.note(2, need_of(0, [1]))
+  neighbors.note(3, need_of(0, [1, 2]))
+  expect neighbors.choose(update_of(70), edit rng)?.target == 2
+}
