@@ -1,0 +1,187 @@
+// The rules that each car follows. A car knows nothing of the lot but the packets that it hears.
+import random { Rng }
+import ./neighbors { CarId, Need, Neighbors }
+import ./span { Span }
+import ./timer { Slot, Timer }
+import ./update { Coded, Download, Manifest, Release, Version }
+
+// Until it has decoded, a car keeps one part in this many of its budget for asking.
+const reserve_share = 10
+
+// A mixture, and the neighbor that it was chosen for. Any car that hears it may keep it.
+pub data Offer { target: CarId, coded: Coded }
+
+// Every packet reports what its sender has. `need` is none once the sender has decoded.
+pub data Packet { sender: CarId, manifest: Manifest, need: Need?, offer: Offer? }
+
+pub type Car {
+  pub readonly id: CarId,
+  pub readonly budget: Size,
+  pub readonly sent: Size,
+  pub readonly download: Download?,
+  neighbors: Neighbors,
+  timer: Timer,
+  announcements: Size,  // How many packets should say that it has decoded, in case some are lost.
+  announced: Size,
+  has_news: Bool,  // It has heard something since it last found nothing to offer.
+}
+  claim @sent <= @budget
+
+pub spec fn Packet.agrees_with(self, release: Release) -> Bool {
+  @manifest.agrees_with(release)
+    and if @offer is some(offer) { offer.coded.agrees_with(release) } else { true }
+}
+
+pub spec fn Car.agrees_with(self, release: Release) -> Bool {
+  if @download is some(download) { download.agrees_with(release) }
+}
+
+pub fn Car.new(id: CarId, budget: Size, announcements: Size) -> Car {
+  claim result.sent == 0 and result.budget == budget
+  claim every release: Release { result.agrees_with(release) }
+
+  Car {
+    id,
+    budget,
+    sent: 0,
+    download: none,
+    neighbors: Neighbors.new(),
+    timer: Timer.stopped(),
+    announcements,
+    announced: 0,
+    has_news: false,
+  }
+}
+
+// The newest version that it has heard of.
+pub fn Car.version(self) -> Version? { @download?.manifest.version }
+
+pub fn Car.has_decoded(self) -> Bool { @download is some(download) and download.is_complete() }
+
+pub fn Car.decoded(self) -> List<u8>? {
+  claim every release: Release {
+    if @agrees_with(release) and @version() == release.version and result is some(bytes) {
+      bytes == release.bytes
+    }
+  }
+
+  download = try @download
+  download.decoded()
+}
+
+// Takes in a mixture from the transmitter or a neighbor, and returns whether it was stored.
+pub fn Car.hear_mixture(edit self, coded: Coded, now: Slot) -> Bool {
+  claim @sent == old @sent and @budget == old @budget
+  claim every release: Release {
+    if (old self).agrees_with(release) and coded.agrees_with(release) { @agrees_with(release) }
+  }
+
+  @hear_of(coded.manifest)
+  edit download = @download else panic("a car that has heard of an update has a download")
+  wanted = download.wanted
+  if not download.store(coded) { return false }
+
+  // The neighbors need to hear when a car starts its first page, and when it finishes any.
+  has_started = coded.page == 0 and download.pages[0].span.rank() == 1
+  @timer.relax(now)
+  if has_started or download.wanted != wanted { @timer.hurry(now) }
+  @has_news = true
+  true
+}
+
+// Takes in a neighbor's packet, and returns whether it had a mixture that was stored.
+pub fn Car.hear(edit self, packet: Packet, now: Slot) -> Bool {
+  claim @sent == old @sent and @budget == old @budget
+  claim every release: Release {
+    if (old self).agrees_with(release) and packet.agrees_with(release) { @agrees_with(release) }
+  }
+
+  @hear_of(packet.manifest)
+  if @download?.manifest != packet.manifest {
+    // The sender is on an older version, so it lacks all of this one.
+    @neighbors.note(packet.sender, Need { page: 0, held: Span.new() })
+    @has_news = true
+    return false
+  }
+
+  @neighbors.note(packet.sender, packet.need)
+  if packet.need is not none { @has_news = true }
+  if packet.offer is some(offer) {
+    if @hear_mixture(offer.coded, now) { return true }
+
+    // The sender's picture of this car is out of date.
+    if offer.target == @id { @timer.hurry(now) }
+  }
+
+  // A car that has nothing starts to ask once there's a neighbor that could answer.
+  if @timer.due is none and not @has_decoded() and packet.has_something() { @timer.hurry(now) }
+  false
+}
+
+fn Packet.has_something(self) -> Bool {
+  need = @need else return true
+  need.page > 0 or need.held.rank() > 0
+}
+
+// Drops everything about an older version. What has been spent on it stays spent.
+fn Car.hear_of(edit self, manifest: Manifest) {
+  claim @sent == old @sent and @budget == old @budget
+  claim every release: Release {
+    if (old self).agrees_with(release) and manifest.agrees_with(release) { @agrees_with(release) }
+  }
+
+  if @version() is some(version) and version >= manifest.version { return }
+  @download = Download.empty(manifest)
+  @neighbors = Neighbors.new()
+  @timer = Timer.stopped()
+  @announced = 0
+}
+
+fn Car.may_relay(self) -> Bool {
+  reserve = if @has_decoded() { 0 } else { @budget / reserve_share }
+  @budget - @sent > reserve
+}
+
+// When it next wants the channel, if it hears nothing more. That may have passed already.
+pub fn Car.next_turn(self) -> Slot? {
+  if @sent == @budget { none } else if @has_news and @may_relay() { 0 } else { @timer.due }
+}
+
+// The channel is free, so the car may send one packet.
+pub fn Car.take_turn(edit self, now: Slot, edit rng: Rng) -> Packet? {
+  // Every packet is paid for.
+  claim @budget == old @budget and @sent == old @sent + if result is none { 0 } else { 1 }
+  claim if result is some(packet) and packet.offer is some(offer) {
+    (old @neighbors).appears_to_lack(offer.target, offer.coded.page, offer.coded.mixture.recipe)
+  }
+
+  claim @download == old @download
+  claim every release: Release {
+    if (old self).agrees_with(release) and result is some(packet) { packet.agrees_with(release) }
+  }
+
+  if @sent == @budget { return none }
+  download = try @download
+  var offer: Offer? = none
+  if @may_relay() and @neighbors.choose(download, edit rng) is some(choice) {
+    coded = download.mix(choice.page, choice.pick)
+    @neighbors.assume_heard(coded.page, coded.mixture.recipe)
+    @timer.restart(now)
+    offer = Offer { target: choice.target, coded }
+  } else {
+    @has_news = false
+    if not @timer.is_due(now) { return none }
+    @timer.back_off(now)
+  }
+
+  var need: Need? = none
+  if download.is_complete() {
+    @announced += 1
+    if @announced >= @announcements { @timer = Timer.stopped() }
+  } else {
+    need = Need { page: download.wanted, held: download.progress() }
+  }
+
+  @sent += 1
+  Packet { sender: @id, manifest: download.manifest, need, offer }
+}

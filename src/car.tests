@@ -1,0 +1,120 @@
+import random
+
+fn source_of(version: Version, text: Str) -> Download {
+  Download.of(Release { version, bytes: copy text.bytes }, 1)
+}
+
+// A car that has heard these recipes of the first page from the transmitter.
+fn car_with(id: CarId, source: Download, recipes: [u64], budget: Size = 100) -> Car {
+  var car = Car.new(id, budget, 3)
+  for recipe in recipes { _ = car.hear_mixture(source.mix(0, recipe), 0) }
+  car
+}
+
+fn Car.speak(edit self, now: Slot = 0) -> Packet {
+  var rng = random.new(now)
+  @take_turn(now, edit rng) else panic("the car had nothing to send")
+}
+
+// Gives a car that hears nothing every turn that it asks for, and lists when it sent.
+fn Car.talk_alone(edit self) -> List<Slot> {
+  var rng = random.new(1), slots = List<Slot>(), now: Slot = 0
+  while @next_turn() is some(due) {
+    now = max(now, due)
+    if @take_turn(now, edit rng) is not none { slots.push(now) }
+    now += 1
+  }
+
+  slots
+}
+
+test "a car passes on mixtures before it can decode, but only once it's asked" {
+  source = source_of(1, "abc")
+  var near = car_with(0, source, [0b011, 0b110]), far = car_with(1, source, [])
+  expect far.next_turn() is none
+
+  announcement = near.speak()
+  expect announcement.offer is none
+  expect not far.hear(announcement, 0)
+  expect not near.hear(far.speak(1), 1)
+  expect far.hear(near.speak(2), 2) and far.hear(near.speak(3), 3)
+  expect not near.has_decoded()
+
+  var rng = random.new(1)
+  expect near.take_turn(4, edit rng) is none
+  expect far.hear_mixture(source.mix(0, 0b001), 5)
+  expect far.decoded() == copy "abc".bytes
+}
+
+test "cars that can derive the same things send each other no mixture" {
+  source = source_of(1, "abc")
+  var one = car_with(0, source, [0b011, 0b110]), other = car_with(1, source, [0b101, 0b011])
+  _ = other.hear(one.speak(), 0)
+  expect other.speak(1).offer is none
+}
+
+test "a car that's sent what it has already corrects the sender" {
+  source = source_of(1, "ab")
+  var full = car_with(0, source, [1, 2]), other = car_with(1, source, [1])
+  _ = full.hear(other.speak(), 0)
+  _ = other.hear_mixture(source.mix(0, 2), 1)
+  _ = other.talk_alone()
+  expect not other.hear(full.speak(999), 999)
+  expect other.speak(1000).need is none
+}
+
+test "a car that gets no answer asks less and less often, until its budget is spent" {
+  var car = car_with(0, source_of(1, "ab"), [1], budget: 8)
+  expect car.talk_alone() == [0, 32, 96, 224, 480, 992, 1504, 2016]
+}
+
+test "a car that has decoded says so a few times, and falls silent" {
+  var car = car_with(0, source_of(1, "a"), [1])
+  expect car.talk_alone() == [0, 32, 96]
+}
+
+test "a car that can't decode yet keeps a tenth of its budget for asking" {
+  source = source_of(1, "abc")
+  var giver = car_with(0, source, [1], budget: 20), taker = car_with(1, source, [2])
+  request = taker.speak()
+  var offers = 0
+  for round in 0..30 {
+    _ = giver.hear(request, round * 1000)
+    if giver.next_turn() is not none and giver.speak(round * 1000).offer is not none { offers += 1 }
+  }
+
+  expect offers == 18 and giver.sent == 20
+}
+
+test "a car with no budget still listens" {
+  var car = car_with(0, source_of(1, "ab"), [1, 3], budget: 0), rng = random.new(1)
+  expect car.decoded() == copy "ab".bytes
+  expect car.next_turn() is none and car.take_turn(0, edit rng) is none
+}
+
+test "a newer version replaces what a car holds, and an older one is ignored" {
+  (first, second) = (source_of(1, "ab"), source_of(2, "xy"))
+  var car = car_with(0, first, [0b01])
+  expect car.hear_mixture(second.mix(0, 0b10), 1) and not car.has_decoded()
+  expect not car.hear_mixture(first.mix(0, 0b01), 2)
+  expect car.hear_mixture(second.mix(0, 0b11), 3)
+  expect car.decoded() == copy "xy".bytes
+}
+
+test "a neighbor on an older version is sent the newer one" {
+  var behind = car_with(0, source_of(1, "a"), [1]), ahead = car_with(1, source_of(2, "x"), [1])
+  _ = ahead.hear(behind.speak(), 0)
+  expect behind.hear(ahead.speak(1), 1)
+  expect behind.decoded() == copy "x".bytes
+}
+
+test "a car announces its first mixture at once, and then keeps quiet while more arrive" {
+  source = source_of(1, "abcd")
+  var near = car_with(0, source, [1, 2, 4, 8]), far = car_with(1, source, []), rng = random.new(1)
+  _ = far.hear(near.speak(), 0)
+  _ = near.hear(far.speak(1), 1)
+  expect far.hear(near.speak(2), 2)
+  expect far.speak(3).has_something()
+  expect far.hear(near.speak(30), 30)
+  expect far.take_turn(40, edit rng) is none
+}
