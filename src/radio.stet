@@ -1,0 +1,69 @@
+// The simulated air: who hears whom, who may send, and what gets lost.
+import random { Rng }
+import ./lot { Lot, Range }
+import ./neighbors { CarId }
+import ./timer { Slot }
+
+// The chance that one listener misses one packet, whatever happens to the others.
+pub type Loss = F64 where 0.0 <= it <= 1.0, "has to be from 0 to 1"
+
+pub data Conditions { front_rows: Size, transmitter_loss: Loss, range: Range, car_loss: Loss }
+
+pub type Radio {
+  conditions: Conditions,
+  pub readonly front: List<CarId>,  // The cars that can hear the transmitter.
+  links: List<List<CarId>>,
+  last_busy: List<Slot?>,  // When each car last had a packet on the air around it.
+}
+
+pub fn Radio.new(lot: Lot, conditions: Conditions) -> Radio {
+  Radio {
+    conditions,
+    front: if conditions.transmitter_loss < 1.0 { lot.in_front(conditions.front_rows) } else { [] },
+    links: List.filled_by(lot.spots.size, id => lot.within(conditions.range, id)),
+    last_busy: List.filled_by(lot.spots.size, _ => none),
+  }
+}
+
+// A car may send only if neither it nor any car in its range is sending or receiving in this slot.
+// So packets never collide, and a mixture goes at most one hop in a slot.
+pub fn Radio.is_clear(self, sender: CarId, now: Slot) -> Bool {
+  @last_busy[sender] != now and @links[sender].all(id => @last_busy[id] != now)
+}
+
+// Takes up the air around a car for this slot, and returns the cars that get its packet.
+pub fn Radio.send(edit self, sender: CarId, now: Slot, edit rng: Rng) -> List<CarId> {
+  require @is_clear(sender, now)
+
+  @last_busy[sender] = now
+  for id in @links[sender] { @last_busy[id] = now }
+  survivors(@links[sender], @conditions.car_loss, edit rng)
+}
+
+// The cars that get one packet from the transmitter.
+pub fn Radio.send_from_transmitter(self, edit rng: Rng) -> List<CarId> {
+  survivors(@front, @conditions.transmitter_loss, edit rng)
+}
+
+fn survivors(listeners: [CarId], loss: Loss, edit rng: Rng) -> List<CarId> {
+  var heard = List<CarId>()
+  for id in listeners {
+    if not rng.chance(loss) { heard.push(id) }
+  }
+
+  heard
+}
+
+// For each car, whether any chain of links leads to it from the transmitter.
+pub fn Radio.reachable(self) -> List<Bool> {
+  var is_reached = List.filled(@links.size, false), pending = copy @front
+  while pending.pop() is some(id) {
+    if is_reached[id] { continue }
+    is_reached[id] = true
+    if @conditions.car_loss < 1.0 {
+      pending.extend(@links[id].filter(next => not is_reached[next]))
+    }
+  }
+
+  is_reached
+}

@@ -1,0 +1,31 @@
+import ./lot
+
+fn radio_of(layout: Str, transmitter_loss: Loss = 0.0, car_loss: Loss = 0.0) -> Radio {
+  Radio.new(lot.parse(layout), Conditions { front_rows: 1, transmitter_loss, range: 1.0, car_loss })
+}
+
+test "cars share a slot only if nobody would hear both" {
+  var radio = radio_of("#####"), rng = random.new(1)
+  expect radio.send(0, 7, edit rng) == [1]
+  expect [0, 1, 2, 3].map(id => radio.is_clear(id, 7)) == [false, false, false, true]
+  expect radio.is_clear(1, 8)
+}
+
+test "each kind of packet is lost at its own rate" {
+  var radio = radio_of("#\n#", transmitter_loss: 0.1, car_loss: 0.6), rng = random.new(1)
+  var from_transmitter = 0, from_car = 0
+  for now in 0..10_000 {
+    from_transmitter += radio.send_from_transmitter(edit rng).size
+    from_car += radio.send(0, now, edit rng).size
+  }
+
+  expect 8850 < from_transmitter < 9150
+  expect 3800 < from_car < 4200
+}
+
+test "a gap, or a link that loses everything, puts a car out of reach" {
+  layout = "#\n#\n\n#"
+  expect radio_of(layout).reachable() == [true, true, false]
+  expect radio_of(layout, car_loss: 1.0).reachable() == [true, false, false]
+  expect radio_of(layout, transmitter_loss: 1.0).reachable() == [false, false, false]
+}
