@@ -1,0 +1,129 @@
+import ./lot
+import ./radio { Loss }
+
+fn settings_with(budget: Size = 10_000, loss: Loss = 0.0, seed: Int = 1) -> Settings {
+  Settings {
+    conditions: Conditions { front_rows: 1, transmitter_loss: loss, range: 1.5, car_loss: loss },
+    block_size: 2,
+    budget,
+    announcements: 8,
+    release_gap: 0,
+    seed,
+  }
+}
+
+fn bytes_of(size: Size, seed: Int = 0) -> List<u8> { random.new(seed).bytes(size) }
+
+fn fates(outcome: Outcome) -> List<Fate> { outcome.cars.map(each_car => each_car.fate) }
+
+test "one block moves down a line of cars: an announcement, a request and a mixture for each hop" {
+  outcome = run(lot.parse("#\n#\n#"), [bytes_of(1)], settings_with())
+  expect fates(outcome) == [:decoded(1), :decoded(4), :decoded(7)]
+  expect outcome.cars.map(each_car => each_car.traffic.useful) == [1, 1, 0]
+  expect outcome.cars.all(each_car => each_car.traffic.useless() == 0)
+  expect outcome.transmitter == Traffic { useful: 1 }
+}
+
+test "an update of several pages crosses a lossy lot, and cars relay before they decode" {
+  settings = settings_with(loss: each(0.0, 0.3, 0.7), seed: each(1, 2))
+  outcome = run(lot.parse("####\n".repeat(8)), [bytes_of(301)], settings)
+  expect outcome.decoding_times[0].size == 32
+  expect outcome.cars.sum(each_car => each_car.traffic.early) > 0
+}
+
+test "a car is stranded by a gap, by silent neighbors, or by batteries that run out" {
+  parked = lot.parse("#\n#\n\n#")
+  expect fates(run(parked, [bytes_of(20)], settings_with(budget: 0)))[1..]
+    == [Fate.never_told, Fate.out_of_reach]
+
+  outcome = run(parked, [bytes_of(20)], settings_with(budget: 5))
+  expect fates(outcome)[1..] == [Fate.incomplete, Fate.out_of_reach]
+  expect outcome.cars.map(each_car => each_car.traffic.total()) == [5, 5, 0]
+  expect outcome.cars.map(each_car => each_car.is_spent) == [true, true, false]
+}
+
+test "a run ends even if every packet is lost" {
+  outcome = run(lot.parse("#\n#"), [bytes_of(9)], settings_with(loss: 1.0))
+  expect fates(outcome) == [Fate.out_of_reach, Fate.out_of_reach]
+}
+
+test "a second version overtakes the first, wherever that has got to" {
+  settings = Settings { ..settings_with(loss: 0.2), release_gap: each(0, 5, 100, 1_000_000) }
+  outcome = run(lot.parse("###\n".repeat(6)), [bytes_of(60, 1), bytes_of(60, 2)], settings)
+  expect outcome.decoding_times[1].size == 18
+  expect (outcome.decoding_times[0].size == 18) == (settings.release_gap == 1_000_000)
+}
+
+type Side = Int where 1 <= it <= 5
+type UpdateSize = Int where 1 <= it <= 150
+type Tenths = Int where 0 <= it <= 10
+
+data Scene {
+  rows: Side,
+  bays: Side,
+  first_size: UpdateSize,
+  later_sizes: [UpdateSize?; 2],
+  budget: u8,
+  release_gap: u8,
+  transmitter_loss: Tenths,
+  car_loss: Tenths,
+  seed: Int,
+}
+
+fn Scene.network(self) -> Network {
+  var rng = random.new(@seed), layout = "#"
+  for _ in 0..@rows {
+    for _ in 0..@bays {
+      layout.add(if rng.chance(0.8) { "#" } else { "." })
+    }
+
+    layout.add("\n")
+  }
+
+  var updates: List<List<u8>> = [rng.bytes(@first_size)]
+  for later in @later_sizes {
+    if later is some(size) { updates.push(rng.bytes(size)) }
+  }
+
+  conditions = Conditions {
+    front_rows: 1,
+    transmitter_loss: F64(@transmitter_loss) / 10.0,
+    range: 1.5,
+    car_loss: F64(@car_loss) / 10.0,
+  }
+
+  settings = settings_with(budget: @budget, seed: @seed)
+  Network.new(lot.parse(layout), updates, Settings {
+    ..settings,
+    conditions,
+    release_gap: @release_gap,
+  })
+}
+
+test "in any lot, the outcome agrees with the cars, and none overspends" (scene: Scene) {
+  var network = scene.network()
+  while network.step() {}
+  outcome = network.outcome()
+  reachable = network.radio.reachable()
+  latest = network.releases[network.releases.size - 1]
+  for id, parked in network.cars {
+    expect outcome.cars[id].traffic.total() == parked.sent
+    expect parked.sent <= scene.budget
+    expect (outcome.cars[id].fate is :decoded(_))
+      == (parked.version() == latest.version and parked.decoded() == latest.bytes)
+    expect reachable[id] or parked.version() is none
+
+    // A car that holds part of an update doesn't give up while it has battery left.
+    if parked.download is some(download) and download.progress().rank() > 0 {
+      expect parked.sent == scene.budget
+    }
+  }
+
+  expect outcome.decoding_times[latest.version - 1].size
+    == outcome.cars.count(each_car => each_car.fate is :decoded(_))
+  expect outcome.decoding_times.all(times => times.is_sorted())
+
+  var again = scene.network()
+  while again.step() {}
+  expect again.outcome() == outcome
+}

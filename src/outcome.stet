@@ -1,0 +1,34 @@
+// What happened in a run.
+import ./timer { Slot }
+
+// How a car ended up, as far as the last version goes. All but the first are stranded.
+pub type Fate = decoded(Slot) | incomplete | never_told | out_of_reach
+
+// What was sent. A mixture is useless if no listener stored it, and it's counted as one of two
+// kinds.
+pub data Traffic {
+  useful: Size = 0,
+  redundant: Size = 0,  // Every car that heard it could do without it.
+  unheard: Size = 0,
+  reports: Size = 0,  // Packets with no mixture in them.
+  early: Size = 0,    // How many of the mixtures were sent before their sender had decoded.
+}
+
+pub data CarOutcome { fate: Fate, traffic: Traffic, is_spent: Bool }
+
+pub data Outcome {
+  cars: List<CarOutcome>,
+  transmitter: Traffic,
+  // For each version, how long after its release each car that decoded it did so, in rising order.
+  decoding_times: List<List<Slot>>,
+}
+
+pub fn Traffic.count_mixture(edit self, heard: Size, stored: Size) {
+  claim @total() == (old self).total() + 1
+
+  if stored > 0 { @useful += 1 } else if heard > 0 { @redundant += 1 } else { @unheard += 1 }
+}
+
+pub fn Traffic.useless(self) -> Int { @redundant + @unheard }
+pub fn Traffic.mixtures(self) -> Int { @useful + @useless() }
+pub fn Traffic.total(self) -> Int { @mixtures() + @reports }
