@@ -32,3 +32,11 @@ pub fn Traffic.count_mixture(edit self, heard: Size, stored: Size) {
 pub fn Traffic.useless(self) -> Int { @redundant + @unheard }
 pub fn Traffic.mixtures(self) -> Int { @useful + @useless() }
 pub fn Traffic.total(self) -> Int { @mixtures() + @reports }
+
+pub fn Traffic.add(edit self, other: Traffic) {
+  @useful += other.useful
+  @redundant += other.redundant
+  @unheard += other.unheard
+  @reports += other.reports
+  @early += other.early
+}

@@ -4,7 +4,7 @@ import ./span { Pick, Recipe, Span, bit, combined, has_bit, low_bits, pivot_of, 
 
 part proofs/page
 
-pub type ByteCount = Size where it >= 1
+pub type ByteCount = Int where 1 <= it <= 1 << 56
 type BlockCount = Int where 1 <= it <= width
 
 // The payload is the exclusive-or of the blocks that the recipe names.

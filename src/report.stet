@@ -1,0 +1,82 @@
+// Puts the outcome of a run into words.
+import ./lot { Lot }
+import ./outcome { Fate, Outcome, Traffic }
+import ./timer { Slot }
+
+// The summary names this many of the stranded cars.
+const named_cars = 5
+
+table describe(fate: Fate) -> Str {
+  :decoded(_)   => "decoded"
+  :incomplete   => "incomplete"
+  :never_told   => "never told"
+  :out_of_reach => "out of reach"
+}
+
+pub fn summary(lot: Lot, outcome: Outcome) -> Text {
+  [times_section(outcome), traffic_section(outcome), stranded_section(lot, outcome)].join("\n")
+}
+
+fn times_section(outcome: Outcome) -> Text {
+  var text = "Decoding times, in slots from each release\n"
+  for index, times in outcome.decoding_times {
+    text.add("  version {index + 1}: {times.size} of {outcome.cars.size} cars")
+    if not times.is_empty() {
+      text.add("; first {times[0]}, median {percentile(times, 50)}, 90% {percentile(times, 90)}")
+      text.add(", last {times[times.size - 1]}")
+    }
+
+    text.add("\n")
+  }
+
+  text
+}
+
+// The least time by which that share of the cars had decoded.
+fn percentile(rising_times: [Slot], percent: Int) -> Slot {
+  require rising_times.size >= 1, 1 <= percent <= 100
+
+  rising_times[(rising_times.size * percent).ceil_div(100) - 1]
+}
+
+fn traffic_section(outcome: Outcome) -> Text {
+  var cars = Traffic {}, busiest = 0
+  for each_car in outcome.cars {
+    cars.add(each_car.traffic)
+    busiest = max(busiest, each_car.traffic.total())
+  }
+
+  """
+    Transmissions
+      transmitter: {mixtures_line(outcome.transmitter)}
+      cars: {mixtures_line(cars)}
+      mixtures sent before decoding: {cars.early}
+      reports with no mixture: {cars.reports}
+      most from one car: {busiest}
+      cars at their battery limit: {outcome.cars.count(each_car => each_car.is_spent)}
+
+    """
+}
+
+fn mixtures_line(traffic: Traffic) -> Text {
+  "{traffic.mixtures()} mixtures, {traffic.useless()} useless"
+    + " ({traffic.redundant} redundant, {traffic.unheard} unheard)"
+}
+
+fn stranded_section(lot: Lot, outcome: Outcome) -> Text {
+  var text = "Stranded cars: {outcome.cars.count(each_car => each_car.fate is not :decoded(_))}\n"
+  for fate in [Fate.incomplete, Fate.never_told, Fate.out_of_reach] {
+    var spots = List<Text>()
+    for id, each_car in outcome.cars {
+      if each_car.fate == fate { spots.push("{lot.spots[id]}") }
+    }
+
+    if spots.is_empty() { continue }
+    more = if spots.size > named_cars { "; ..." } else { "" }
+    text.add(
+      "  {describe(fate)}: {spots.size} ({spots.first_items(named_cars).join("; ")}{more})\n"
+    )
+  }
+
+  text
+}

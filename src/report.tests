@@ -1,0 +1,46 @@
+import ./outcome { CarOutcome }
+
+fn sample_outcome() -> Outcome {
+  busy = Traffic { useful: 10, redundant: 2, unheard: 1, reports: 4, early: 6 }
+  Outcome {
+    cars: [
+      CarOutcome { fate: :decoded(10), traffic: busy, is_spent: true },
+      CarOutcome { fate: :decoded(50), traffic: Traffic { ..busy, reports: 1 }, is_spent: false },
+      CarOutcome { fate: :incomplete, traffic: Traffic { reports: 3 }, is_spent: false },
+      CarOutcome { fate: :never_told, traffic: Traffic {}, is_spent: false },
+      CarOutcome { fate: :out_of_reach, traffic: Traffic {}, is_spent: false },
+    ],
+    transmitter: Traffic { useful: 8, redundant: 3, unheard: 2 },
+    decoding_times: [[], [10, 50]],
+  }
+}
+
+fn sample_lot() -> Lot {
+  lot.parse("#.#\n##\n\n #") catch e { panic("{e}") }
+}
+
+test "the summary adds up every car" {
+  expect summary(sample_lot(), sample_outcome()) == """
+    Decoding times, in slots from each release
+      version 1: 0 of 5 cars
+      version 2: 2 of 5 cars; first 10, median 10, 90% 50, last 50
+
+    Transmissions
+      transmitter: 13 mixtures, 5 useless (3 redundant, 2 unheard)
+      cars: 26 mixtures, 6 useless (4 redundant, 2 unheard)
+      mixtures sent before decoding: 12
+      reports with no mixture: 8
+      most from one car: 17
+      cars at their battery limit: 1
+
+    Stranded cars: 3
+      incomplete: 1 (row 2, bay 1)
+      never told: 1 (row 2, bay 2)
+      out of reach: 1 (row 4, bay 2)
+
+    """
+}
+
+expect percentile([7], 50) == 7
+expect percentile([1, 2, 3], 50) == 2
+expect percentile([1, 2, 3, 4, 5, 6, 7, 8, 9, 10], 90) == 9
