@@ -5,13 +5,21 @@ import ./update { Download }
 
 pub type CarId = Size
 
+// A car remembers this many neighbors, so its memory doesn't grow with the radio's range. One
+// that's forgotten is remembered again when it next asks.
+const table_size = 64
+
 // The page that a car is working on, and what it can already derive of it.
 pub data Need { page: Size, held: Span }
 
 pub data Choice { target: CarId, page: Size, pick: Pick }
 
 // Has an entry for each neighbor that has been heard from, until it says that it has decoded.
-pub type Neighbors { pub readonly needs: Map<CarId, Need> }
+pub type Neighbors {
+  pub readonly needs: Map<CarId, Need>,
+  next_evicted: Size,  // A position in `needs`. It moves on, so that silent neighbors go too.
+}
+  claim @needs.size <= table_size
 
 pub spec fn Neighbors.appears_to_lack(self, id: CarId, page: Int, recipe: Recipe) -> Bool {
   @needs.get(id) is some(need) and need.page == page and not need.held.can_build(recipe)
@@ -22,11 +30,21 @@ pub spec fn Neighbors.is_useful(self, choice: Choice, download: Download) -> Boo
   @appears_to_lack(choice.target, choice.page, combined(held.span.rows, choice.pick, width))
 }
 
-pub fn Neighbors.new() -> Neighbors { Neighbors { needs: Map() } }
+pub fn Neighbors.new() -> Neighbors { Neighbors { needs: Map(), next_evicted: 0 } }
 
 // A neighbor's own word replaces whatever was assumed about it.
 pub fn Neighbors.note(edit self, id: CarId, need: Need?) {
-  if need is some(reported) { @needs[id] = reported } else { _ = @needs.swap_remove(id) }
+  reported = need else {
+    @needs.swap_remove(id)
+    return
+  }
+
+  if @needs.size == table_size and not @needs.has(id) {
+    @needs.swap_remove(@needs.key_at(@next_evicted))
+    @next_evicted = (@next_evicted + 1) % table_size
+  }
+
+  @needs[id] = reported
 }
 
 // Supposes that a broadcast arrived. A neighbor that missed it will say so, and one that has fallen

@@ -42,3 +42,13 @@ test "the neighbor that's furthest behind comes first" {
   neighbors.note(3, need_of(0, [1, 2]))
   expect neighbors.choose(update_of(70), edit rng)?.target == 2
 }
+
+test "a full table makes room for each newcomer, and in the end forgets the silent" {
+  var neighbors = Neighbors.new()
+  for id in 0..3 * table_size {
+    neighbors.note(id, need_of(0, []))
+    expect neighbors.needs.has(id) and neighbors.needs.size == min(id + 1, table_size)
+  }
+
+  expect neighbors.needs.all((id, _) => id >= table_size)
+}

@@ -127,3 +127,11 @@ test "in any lot, the outcome agrees with the cars, and none overspends" (scene:
   while again.step() {}
   expect again.outcome() == outcome
 }
+
+test "every car decodes in a lot where each has more neighbors than it can remember" {
+  settings = settings_with(loss: 0.2)
+  conditions = Conditions { ..settings.conditions, range: 99.0 }
+  outcome =
+    run(lot.parse("##########\n".repeat(15)), [bytes_of(20)], Settings { ..settings, conditions })
+  expect outcome.decoding_times[0].size == 150
+}
