@@ -107,6 +107,7 @@ pub fn Car.hear(edit self, packet: Packet, now: Slot) -> Bool {
   @neighbors.note(packet.sender, packet.need)
   if packet.need is not none { @has_news = true }
   if packet.offer is some(offer) {
+    @neighbors.overhear(offer.target, offer.coded.page, offer.coded.mixture.recipe)
     if @hear_mixture(offer.coded, now) { return true }
 
     // The sender's picture of this car is out of date.

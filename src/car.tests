@@ -118,3 +118,15 @@ test "a car announces its first mixture at once, and then keeps quiet while more
   expect far.hear(near.speak(30), 30)
   expect far.take_turn(40, edit rng) is none
 }
+
+test "a car doesn't answer a request that it has heard another car answer" {
+  source = source_of(1, "a")
+  var one = car_with(0, source, [1]), other = car_with(1, source, [1])
+  var asker = car_with(2, source, [])
+  _ = asker.hear(one.speak(), 0)
+  request = asker.speak(1)
+  _ = one.hear(request, 1)
+  _ = other.hear(request, 1)
+  _ = other.hear(one.speak(2), 2)
+  expect other.speak(3).offer is none
+}

@@ -55,6 +55,11 @@ pub fn Neighbors.assume_heard(edit self, page: Size, recipe: Recipe) {
   }
 }
 
+// Another car sent this to `target`, which spares this car from answering the same request.
+pub fn Neighbors.overhear(edit self, target: CarId, page: Size, recipe: Recipe) {
+  if edit @needs.get(target) is some(need) and need.page == page { _ = need.held.add(recipe) }
+}
+
 // Draws a fresh mixture that some neighbor appears to lack. The neighbor that's furthest behind
 // comes first, since it's the least likely to have been helped by another car.
 pub fn Neighbors.choose(self, download: Download, edit rng: Rng) -> Choice? {
