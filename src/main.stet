@@ -25,9 +25,13 @@ data Options {
   announcements: AnnouncementCount = 8,  // how many times a car says that it has decoded
   release_gap: u32 = 1000,  // the slots from one version to the next
   seed: Int = 1,  // the same seed gives the same run
+  // a map adds a picture of the lot, and csv has a line for each car
+  format: report.Format = :summary,
 }
 
-Options is cli.Cli { layout as "LAYOUT", updates as "UPDATE" }
+Options is cli.Cli {
+  layout as "LAYOUT", updates as "UPDATE", format as "--format"
+}
 
 type EmptyUpdate { name: Text }
 
@@ -57,7 +61,7 @@ fn simulate_lot(options: Options) -> Text {
   parked = lot.parse(io.read_text(options.layout.path()))
   var updates = List<List<u8>>()
   for file in options.updates { updates.push(read_update(file)) }
-  report.summary(parked, network.run(parked, updates, options.settings()))
+  report.render(options.format, parked, network.run(parked, updates, options.settings()))
 }
 
 fn main() -> u8 {

@@ -46,6 +46,7 @@ test "each option reaches the simulation" with scenarios {
     expect run_command("line v1 v2").stdout.contains("version 1: 3 of 3")
     expect run_command("line v1 v2 --release-gap 0").stdout.contains("version 1: 0 of 3")
     expect run_command("line v1 --range 0 --announcements 3").stdout.contains("one car: 3\n")
+    expect run_command("line v1 --format csv").stdout.starts_with("row,bay,")
     expect run_command("line v2 --block-size 1") != run_command("line v2")
     expect run_command("line v2 --block-size 1 --seed 2") != run_command("line v2 --block-size 1")
   })

@@ -23,6 +23,10 @@ pub data Outcome {
   decoding_times: List<List<Slot>>,
 }
 
+pub fn Fate.time(self) -> Slot? {
+  if self is :decoded(time) { time } else { none }
+}
+
 pub fn Traffic.count_mixture(edit self, heard: Size, stored: Size) {
   claim @total() == (old self).total() + 1
 

@@ -6,6 +6,8 @@ import ./timer { Slot }
 // The summary names this many of the stranded cars.
 const named_cars = 5
 
+pub type Format = summary | map | csv
+
 table describe(fate: Fate) -> Str {
   :decoded(_)   => "decoded"
   :incomplete   => "incomplete"
@@ -13,7 +15,15 @@ table describe(fate: Fate) -> Str {
   :out_of_reach => "out of reach"
 }
 
-pub fn summary(lot: Lot, outcome: Outcome) -> Text {
+pub fn render(format: Format, lot: Lot, outcome: Outcome) -> Text {
+  match format {
+    :summary => summary(lot, outcome)
+    :map => map_of(lot, outcome) + "\n" + summary(lot, outcome)
+    :csv => csv_of(lot, outcome)
+  }
+}
+
+fn summary(lot: Lot, outcome: Outcome) -> Text {
   [times_section(outcome), traffic_section(outcome), stranded_section(lot, outcome)].join("\n")
 }
 
@@ -64,7 +74,7 @@ fn mixtures_line(traffic: Traffic) -> Text {
 }
 
 fn stranded_section(lot: Lot, outcome: Outcome) -> Text {
-  var text = "Stranded cars: {outcome.cars.count(each_car => each_car.fate is not :decoded(_))}\n"
+  var text = "Stranded cars: {outcome.cars.count(each_car => each_car.fate.time() is none)}\n"
   for fate in [Fate.incomplete, Fate.never_told, Fate.out_of_reach] {
     var spots = List<Text>()
     for id, each_car in outcome.cars {
@@ -76,6 +86,44 @@ fn stranded_section(lot: Lot, outcome: Outcome) -> Text {
     text.add(
       "  {describe(fate)}: {spots.size} ({spots.first_items(named_cars).join("; ")}{more})\n"
     )
+  }
+
+  text
+}
+
+// Draws the lot, with a mark for how each car fared with the last version.
+fn map_of(lot: Lot, outcome: Outcome) -> Text {
+  slowest = outcome.cars.filter_map(each_car => each_car.fate.time()).max() else 1
+  step = slowest.ceil_div(10)
+  var text = ""
+  for row in lot.rows {
+    for bay in row {
+      text.add(if bay is some(id) { mark(outcome.cars[id].fate, step) } else { "." })
+    }
+
+    text.add("\n")
+  }
+
+  text.add("\n0 to 9: decoded, in steps of {step.with_noun("slot", "slots")}")
+  text + "   x: incomplete   ?: never told   !: out of reach\n"
+}
+
+fn mark(fate: Fate, step: Int) -> Text {
+  match fate {
+    :decoded(time) => "{(time - 1) / step}"
+    :incomplete => "x"
+    :never_told => "?"
+    :out_of_reach => "!"
+  }
+}
+
+fn csv_of(lot: Lot, outcome: Outcome) -> Text {
+  var text = "row,bay,fate,slots,useful,redundant,unheard,reports\n"
+  for id, each_car in outcome.cars {
+    (spot, sent) = (lot.spots[id], each_car.traffic)
+    slots = if each_car.fate.time() is some(time) { "{time}" } else { "" }
+    text.add("{spot.row + 1},{spot.bay + 1},{describe(each_car.fate)},{slots},")
+    text.add("{sent.useful},{sent.redundant},{sent.unheard},{sent.reports}\n")
   }
 
   text

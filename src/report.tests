@@ -44,3 +44,30 @@ test "the summary adds up every car" {
 expect percentile([7], 50) == 7
 expect percentile([1, 2, 3], 50) == 2
 expect percentile([1, 2, 3, 4, 5, 6, 7, 8, 9, 10], 90) == 9
+
+test "the map has the layout's shape, and the summary follows it" {
+  picture = """
+    1.9
+    x?
+
+    .!
+
+    0 to 9: decoded, in steps of 5 slots   x: incomplete   ?: never told   !: out of reach
+
+    """
+
+  expect render(:map, sample_lot(), sample_outcome())
+    == picture + "\n" + summary(sample_lot(), sample_outcome())
+}
+
+test "the CSV has a line for each car" {
+  expect render(:csv, sample_lot(), sample_outcome()) == """
+    row,bay,fate,slots,useful,redundant,unheard,reports
+    1,1,decoded,10,10,2,1,4
+    1,3,decoded,50,10,2,1,1
+    2,1,incomplete,,0,0,0,3
+    2,2,never told,,0,0,0,0
+    4,2,out of reach,,0,0,0,0
+
+    """
+}
