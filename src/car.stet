@@ -71,6 +71,10 @@ pub fn Car.decoded(self) -> List<u8>? {
 
 // Takes in a mixture from the transmitter or a neighbor, and returns whether it was stored.
 pub fn Car.hear_mixture(edit self, coded: Coded, now: Slot) -> Bool {
+  claim if old @download is some(held) and coded.manifest.version <= held.manifest.version {
+    result == held.is_missing(coded) and (result or @download == old @download)
+  }
+
   claim @sent == old @sent and @budget == old @budget
   claim every release: Release {
     if (old self).agrees_with(release) and coded.agrees_with(release) { @agrees_with(release) }

@@ -19,7 +19,7 @@ pub data Settings {
   seed: Int,
 }
 
-type Network {
+pub type Network {
   settings: Settings,
   releases: List<Release>,
   released: Size,  // How many versions have gone on the air, which is also the newest one's number.
@@ -34,10 +34,35 @@ type Network {
   transmitter_traffic: Traffic,
   decoding_times: List<List<Slot>>,
 }
+  claim every index, release in @releases { release.version == index + 1 }
+
+  // All that the transmitter and the cars hold was made from the version whose number it bears.
+  claim every release in @releases {
+    if @transmitter is some(transmitter) { transmitter.on_air.agrees_with(release) }
+  }
+  claim every release in @releases {
+    every parked in @cars { parked.agrees_with(release) }
+  }
+
+  // Every packet that a car has sent is counted.
+  claim @traffic.size == @cars.size
+  claim every id, parked in @cars {
+    parked.budget == @settings.budget and parked.sent == @traffic[id].total()
+  }
+
+// At any point in any run, whatever a car decodes is the version that it takes it for.
+pub proof fn cars_decode_the_original(network: Network, parked: Car, release: Release) {
+  require network.cars.has(parked), network.releases.has(release)
+  claim if parked.version() == release.version and parked.decoded() is some(bytes) {
+    bytes == release.bytes
+  }
+}
 
 // The updates are versions 1, 2 and so on.
 pub fn run(lot: Lot, updates: [List<u8>], settings: Settings) -> Outcome {
   require updates.size >= 1, updates.all(bytes => bytes.size >= 1)
+  claim result.cars.size == lot.spots.size
+  claim every each_car in result.cars { each_car.traffic.total() <= settings.budget }
 
   var network = Network.new(lot, updates, settings)
   while network.step() {}
@@ -115,14 +140,13 @@ fn Network.run_transmitter(edit self) {
   edit transmitter = @transmitter else panic("a version has been released")
   coded = transmitter.broadcast(edit @rng)
   listeners = @radio.send_from_transmitter(edit @rng)
-  var stored: Size = 0
+  var storers = List<CarId>()
   for id in listeners {
-    is_stored = @cars[id].hear_mixture(coded, @now)
-    if is_stored { stored += 1 }
-    @after_hearing(id, is_stored)
+    if @cars[id].hear_mixture(coded, @now) { storers.push(id) }
   }
 
-  @transmitter_traffic.count_mixture(listeners.size, stored)
+  @transmitter_traffic.count_mixture(listeners.size, storers.size)
+  @after_delivery(listeners, storers)
 }
 
 fn Network.give_turn(edit self, sender: CarId) {
@@ -130,26 +154,30 @@ fn Network.give_turn(edit self, sender: CarId) {
   @turns[sender] = @cars[sender].next_turn()
   packet = sent else return
   listeners = @radio.send(sender, @now, edit @rng)
-  var stored: Size = 0
+  var storers = List<CarId>()
   for id in listeners {
-    is_stored = @cars[id].hear(packet, @now)
-    if is_stored { stored += 1 }
-    @after_hearing(id, is_stored)
+    if @cars[id].hear(packet, @now) { storers.push(id) }
   }
 
   edit traffic = @traffic[sender]
   if packet.offer is none {
     traffic.reports += 1
   } else {
-    traffic.count_mixture(listeners.size, stored)
+    traffic.count_mixture(listeners.size, storers.size)
     if packet.need is not none { traffic.early += 1 }
+  }
+
+  @after_delivery(listeners, storers)
+}
+
+fn Network.after_delivery(edit self, listeners: [CarId], storers: [CarId]) {
+  for id in listeners { @turns[id] = @cars[id].next_turn() }
+  for id in storers {
+    if @cars[id].has_decoded() { @record_decoding(id) }
   }
 }
 
-fn Network.after_hearing(edit self, id: CarId, is_stored: Bool) {
-  @turns[id] = @cars[id].next_turn()
-  if not (is_stored and @cars[id].has_decoded()) { return }
-
+fn Network.record_decoding(edit self, id: CarId) {
   index = (@cars[id].version() else panic("a car that has decoded has a version")) - 1
   if @cars[id].decoded() != @releases[index].bytes { panic("a car decoded the wrong bytes") }
   time = @now + 1 - @release_slot(index)
