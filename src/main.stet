@@ -74,6 +74,9 @@ fn main() -> u8 {
     }
   }
 
-  io.write_stdout(text) catch e { return io.report(3, "lotmix: the output is incomplete: {e}") }
+  io.with_stdout(add => add(text)) catch e {
+    return io.report(3, "lotmix: the output is incomplete: {e}")
+  }
+
   0
 }

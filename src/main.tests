@@ -1,5 +1,5 @@
 // These tests run the real main on a simulated machine.
-import server/scenarios { CommandResult, run_command }
+import server/scenarios { CommandResult, run_command, start_command }
 
 fn with_tool(scene: fn()) {
   scenarios.run(
@@ -63,5 +63,13 @@ test "bad input is refused" with scenarios {
     for option in ["car-loss=1.5", "car-loss=nan", "range=-1", "budget=-1", "block-size=0"] {
       expect run_command("line v1 --{option}").exit_code == 2
     }
+  })
+}
+
+test "a reader that goes away, as head does, ends the tool quietly" with scenarios {
+  with_tool(() => {
+    process = start_command("line v1 --format csv")
+    process.close_output()
+    expect process.wait_for_exit(1m) == 141
   })
 }
