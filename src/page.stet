@@ -79,8 +79,6 @@ pub fn Page.of(original: [u8], block_size: ByteCount) -> Page {
 
   var page = Page.empty(original.size, block_size)
   for block in 0..page.block_count {
-    invariant page.is_from(original) and page.block_size == block_size
-
     start = block * block_size
     var payload = copy original[start..min(start + block_size, original.size)]
     payload.grow_to(block_size, 0)
@@ -167,7 +165,6 @@ fn insert_payload(edit payloads: List<List<u8>>, held: Span, rest: Recipe, take 
 
   pivot = pivot_of(rest)
   for row in 0..width {
-    invariant payloads.size == width
     invariant every other in 0..width {
       if other < row and has_bit(held.rows[other], pivot) {
         is_xor(payloads[other], old payloads[other], payload)

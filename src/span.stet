@@ -49,8 +49,6 @@ pub simd fn Span.combine(self, pick: Pick) -> Recipe {
 
   var recipe: Recipe = 0
   for at in 0..width {
-    invariant recipe == combined(@rows, pick, at)
-
     recipe ^= if has_bit(pick, at) { @rows[at] } else { 0 }
   }
 
@@ -63,6 +61,7 @@ pub fn Span.remainder(self, recipe: Recipe) -> Recipe {
   claim (result & @pivots) == 0
   claim (result == 0) == @can_build(recipe)
 
+  // If any pick gives the recipe, then so does the recipe itself, read as a pick.
   proof pivots_show_the_pick(self, recipe, width)
   prove every pick: Pick {
     if combined(@rows, pick, width) == recipe { combined(@rows, recipe, width) == recipe }
@@ -73,7 +72,6 @@ pub fn Span.remainder(self, recipe: Recipe) -> Recipe {
 
   built = @combine(recipe)
   prove ((recipe ^ built) == 0) == (built == recipe)
-  prove if built == recipe { @can_build(recipe) }
   recipe ^ built
 }
 
@@ -120,8 +118,6 @@ pub fn Span.insert(edit self, rest: Recipe) {
       @rows[done] == old @rows[done] ^ if has_bit(old @rows[done], pivot) { rest } else { 0 }
     }
 
-    invariant every left in at..width { @rows[left] == old @rows[left] }
-
     @rows[at] ^= if has_bit(@rows[at], pivot) { rest } else { 0 }
   }
 
@@ -151,11 +147,34 @@ pub fn low_bits(count: Int) -> u64 {
   if count == width { u64.max_value() } else { bit(count) - 1 }
 }
 
+// Each pivot is in just one row, so a combination's pivots say which rows were picked.
 proof fn pivots_show_the_pick(span: Span, pick: Pick, count: Int) {
   require 0 <= count <= width
   claim (combined(span.rows, pick, count) & span.pivots) == (pick & span.pivots & low_bits(count))
 
-  if count > 0 { pivots_show_the_pick(span, pick, count - 1) }
+  if count > 0 {
+    last = count - 1
+    pivots_show_the_pick(span, pick, last)
+
+    // The step is much quicker to prove about masks than about shifts.
+    prove low_bits(count) == low_bits(last) ^ bit(last)
+    row_shows_its_pick(span.rows[last], last, span.pivots, pick)
+    row = if has_bit(pick, last) { span.rows[last] } else { 0 }
+    masks_add(combined(span.rows, pick, last), row, span.pivots, pick, low_bits(last), bit(last))
+  }
+}
+
+proof fn row_shows_its_pick(row: Recipe, at: Position, pivots: u64, pick: Pick) {
+  require is_reduced(row, at, pivots)
+  claim ((if has_bit(pick, at) { row } else { 0 }) & pivots) == (pick & pivots & bit(at))
+
+  prove (pick & pivots & bit(at))
+    == if has_bit(pick, at) and has_bit(pivots, at) { bit(at) } else { 0 }
+}
+
+proof fn masks_add(a: Recipe, b: Recipe, pivots: u64, pick: Pick, a_mask: u64, b_mask: u64) {
+  require (a & pivots) == (pick & pivots & a_mask), (b & pivots) == (pick & pivots & b_mask)
+  claim ((a ^ b) & pivots) == (pick & pivots & (a_mask ^ b_mask))
 }
 
 proof fn only_pivots_matter(span: Span, a: Pick, b: Pick, count: Int) {
@@ -173,11 +192,7 @@ proof fn stays_reduced(row: Recipe, at: Position, pivots: u64, rest: Recipe, piv
     pivots | bit(pivot),
   )
 
-  bit_as_mask(rest, pivot)
   bit_as_mask(row, pivot)
-  bit_as_mask(pivots, pivot)
-  prove not has_bit(pivots, pivot)
-  prove has_bit(pivots | bit(pivot), at) == (has_bit(pivots, at) or at == pivot)
   widen_mask(row, rest, pivots, bit(pivot))
 }
 

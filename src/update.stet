@@ -62,14 +62,6 @@ pub fn Download.empty(manifest: Manifest) -> Download {
 
   var pages = List<Page>()
   for number in 0..manifest.page_count() {
-    invariant pages.size == number
-    invariant every held in pages { held.block_size == manifest.block_size }
-    invariant every bytes: List<u8> {
-      if bytes.size == manifest.size {
-        every done, held in pages { held.is_from(page_of(bytes, manifest, done)) }
-      }
-    }
-
     size = min(manifest.page_size(), manifest.size - number * manifest.page_size())
     pages.push(Page.empty(size, manifest.block_size))
   }
@@ -86,10 +78,6 @@ pub fn Download.of(release: Release, max_block_size: ByteCount) -> Download {
   manifest = Manifest { version: release.version, size, block_size: min(max_block_size, size) }
   var pages = List<Page>()
   for number in 0..manifest.page_count() {
-    invariant pages.size == number
-    invariant every held in pages { held.block_size == manifest.block_size }
-    invariant every done, held in pages { held.is_from(page_of(release.bytes, manifest, done)) }
-
     start = number * manifest.page_size()
     bytes = release.bytes[start..min(start + manifest.page_size(), size)]
     pages.push(Page.of(bytes, manifest.block_size))
@@ -147,7 +135,6 @@ pub fn Download.decoded(self) -> List<u8>? {
 
   var bytes = List<u8>()
   for number, held in @pages {
-    invariant every done in 0..number { @pages[done].is_complete() }
     invariant every release: Release {
       if release.version == @manifest.version and @agrees_with(release) {
         bytes == release.bytes[..min(number * @manifest.page_size(), release.bytes.size)]

@@ -10,10 +10,7 @@ proof fn mixing_is_linear(original: [u8], size: Int, a: Recipe, b: Recipe, at: I
   claim mixed_byte(original, size, a ^ b, at, count)
     == mixed_byte(original, size, a, at, count) ^ mixed_byte(original, size, b, at, count)
 
-  if count > 0 {
-    mixing_is_linear(original, size, a, b, at, count - 1)
-    prove has_bit(a ^ b, count - 1) == (has_bit(a, count - 1) != has_bit(b, count - 1))
-  }
+  if count > 0 { mixing_is_linear(original, size, a, b, at, count - 1) }
 }
 
 proof fn xor_is_mix(original: [u8], a: Recipe, left: [u8], b: Recipe, right: [u8], sum: [u8]) {
@@ -31,10 +28,6 @@ proof fn xor_is_mix(original: [u8], a: Recipe, left: [u8], b: Recipe, right: [u8
 proof fn zeros_are_mix(original: [u8], payload: [u8]) {
   require every byte in payload { byte == 0 }
   claim is_mix(original, 0, payload)
-
-  prove every at in 0..payload.size { mixed_byte(original, payload.size, 0, at, width) == 0 } by {
-    mixing_is_linear(original, payload.size, 0, 0, at, width)
-  }
 }
 
 proof fn one_block_byte(original: [u8], size: Int, block: Int, at: Int, count: Int) {
@@ -42,10 +35,7 @@ proof fn one_block_byte(original: [u8], size: Int, block: Int, at: Int, count: I
   claim mixed_byte(original, size, bit(block), at, count)
     == if block < count { byte_at(original, block * size + at) } else { 0 }
 
-  if count > 0 {
-    one_block_byte(original, size, block, at, count - 1)
-    prove has_bit(bit(block), count - 1) == (block == count - 1)
-  }
+  if count > 0 { one_block_byte(original, size, block, at, count - 1) }
 }
 
 proof fn block_is_mix(original: [u8], block: Int, payload: [u8]) {
