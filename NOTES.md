@@ -15,3 +15,21 @@
 4. No car exceeds its transmission budget.
 5. A car sends a mixture only if a neighbor appears to lack it.
 6. The report accounts for every car and every transmission, and the same inputs give the same report.
+
+## Other rules
+- Packets are lost, each listener's by itself, but never damaged or forged.
+- Packets don't collide: a car waits while it or any car in its range is sending or receiving. Cars
+  that want the same slot get it in random order. Every packet takes one slot, whatever its size.
+- Range is a straight-line distance, in which rows and bays are equally far apart. A blank line in the
+  layout is an empty row, and counts toward `--front-rows`.
+- The transmitter has its own frequency and no budget. It sends one mixture in each slot, and stops
+  once the front rows have decoded, or when the next version is released.
+- A car that has started collecting and stops getting mixtures asks again after 32 slots, and then at
+  doubling gaps of up to 512, until it decodes or its budget is spent.
+- Until it has decoded, a car keeps the last tenth of its budget for asking, and relays nothing with it.
+- A car that has decoded says so in `--announcements` packets, and after that only answers requests.
+- A car at its battery limit still listens, and may still decode.
+- A car remembers 64 neighbors. One that it forgets is remembered again when it next asks.
+- A run ends when nobody has anything more to send. There's no time limit, so a loss rate just under 1
+  makes a long run.
+- An empty update, or a layout with no cars, is refused.
