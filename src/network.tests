@@ -1,4 +1,5 @@
 import ./lot
+import ./plain_run { plain_run }
 import ./radio { Loss }
 
 fn settings_with(budget: Size = 10_000, loss: Loss = 0.0, seed: Int = 1) -> Settings {
@@ -54,6 +55,16 @@ test "a second version overtakes the first, wherever that has got to" {
   expect (outcome.decoding_times[0].size == 18) == (settings.release_gap == 1_000_000)
 }
 
+test "each version is its own file, and is timed from its own release" {
+  updates = [bytes_of(1, 1), bytes_of(2, 2)]
+  settings = Settings { ..settings_with(), release_gap: 5000 }
+  var network = Network.new(lot.parse("#\n#\n#"), updates, settings)
+  while network.step() {}
+  expect network.cars.all(parked => parked.decoded() == updates[1])
+  expect network.outcome().decoding_times == [[1, 4, 7], [1, 4, 7]]
+  expect fates(network.outcome()) == [:decoded(1), :decoded(4), :decoded(7)]
+}
+
 type Side = Int where 1 <= it <= 5
 type UpdateSize = Int where 1 <= it <= 150
 type Tenths = Int where 0 <= it <= 10
@@ -70,7 +81,7 @@ data Scene {
   seed: Int,
 }
 
-fn Scene.network(self) -> Network {
+fn Scene.inputs(self) -> (Lot, List<List<u8>>, Settings) {
   var rng = random.new(@seed), layout = "#"
   for _ in 0..@rows {
     for _ in 0..@bays {
@@ -93,11 +104,28 @@ fn Scene.network(self) -> Network {
   }
 
   settings = settings_with(budget: @budget, seed: @seed)
-  Network.new(lot.parse(layout), updates, Settings {
-    ..settings,
-    conditions,
-    release_gap: @release_gap,
-  })
+  (lot.parse(layout), updates, Settings { ..settings, conditions, release_gap: @release_gap })
+}
+
+fn Scene.network(self) -> Network {
+  (parked, updates, settings) = @inputs()
+  Network.new(parked, updates, settings)
+}
+
+test "in any lot, the outcome is that of a plain run" (scene: Scene) {
+  (parked, updates, settings) = scene.inputs()
+  expect run(parked, updates, settings) == plain_run(parked, updates, settings)
+}
+
+test "a busy lot with three versions has every kind of mixture, and a plain run's outcome" {
+  parked = lot.parse("###\n".repeat(5))
+  updates = [bytes_of(30, 1), bytes_of(140, 2), bytes_of(9, 3)]
+  settings = Settings { ..settings_with(budget: 200, loss: 0.5), release_gap: each(40, 400) }
+  outcome = run(parked, updates, settings)
+  expect outcome == plain_run(parked, updates, settings)
+  for traffic in [outcome.transmitter, outcome.cars[0].traffic] {
+    expect traffic.useful > 0 and traffic.redundant > 0 and traffic.unheard > 0
+  }
 }
 
 test "in any lot, the outcome agrees with the cars, and none overspends" (scene: Scene) {
