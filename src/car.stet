@@ -59,6 +59,7 @@ pub fn Car.version(self) -> Version? { @download?.manifest.version }
 pub fn Car.has_decoded(self) -> Bool { @download is some(download) and download.is_complete() }
 
 pub fn Car.decoded(self) -> List<u8>? {
+  claim (result is not none) == @has_decoded()
   claim every release: Release {
     if @agrees_with(release) and @version() == release.version and result is some(bytes) {
       bytes == release.bytes

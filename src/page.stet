@@ -59,6 +59,7 @@ fn is_within(recipe: Recipe, block_count: BlockCount) -> Bool {
 pub fn Page.empty(size: ByteCount, block_size: ByteCount) -> Page {
   require size.ceil_div(block_size) <= width
   claim result.size == size and result.block_size == block_size
+  claim result.span.pivots == 0 and not result.is_complete()
   claim every original: List<u8> {
     if original.size == size { result.is_from(original) }
   }
@@ -75,14 +76,17 @@ pub fn Page.empty(size: ByteCount, block_size: ByteCount) -> Page {
 // The whole page, as the transmitter has it.
 pub fn Page.of(original: [u8], block_size: ByteCount) -> Page {
   require original.size >= 1, original.size.ceil_div(block_size) <= width
-  claim result.is_from(original) and result.block_size == block_size
+  claim result.is_from(original) and result.block_size == block_size and result.is_complete()
 
   var page = Page.empty(original.size, block_size)
   for block in 0..page.block_count {
+    invariant page.span.pivots == low_bits(block)
+
     start = block * block_size
     var payload = copy original[start..min(start + block_size, original.size)]
     payload.grow_to(block_size, 0)
     proof block_is_mix(original, block, payload)
+    proof next_block_is_new(page.span, block)
     _ = page.store(Mixture { recipe: bit(block), payload })
   }
 
@@ -120,6 +124,11 @@ pub fn Page.store(edit self, mixture: Mixture) -> Bool {
   require mixture.payload.size == @block_size, is_within(mixture.recipe, @block_count)
   claim result == not (old @span).can_build(mixture.recipe)
   claim result or self == old self
+  claim if (old self).is_complete() { not result }
+  claim if result {
+    @span.pivots == old @span.pivots | bit(pivot_of((old @span).remainder(mixture.recipe)))
+  }
+
   claim @size == old @size and @block_size == old @block_size and @block_count == old @block_count
   claim every original: List<u8> {
     if (old self).is_from(original) and is_mix(original, mixture.recipe, mixture.payload) {
@@ -128,6 +137,8 @@ pub fn Page.store(edit self, mixture: Mixture) -> Bool {
   }
 
   rest = @span.remainder(mixture.recipe)
+  proof combined_is_within(@span.rows, mixture.recipe, width, @block_count)
+  prove is_within(rest, @block_count)
   if rest == 0 { return false }
 
   var payload = @mix(mixture.recipe).payload
@@ -138,8 +149,6 @@ pub fn Page.store(edit self, mixture: Mixture) -> Bool {
     }
   }
 
-  proof combined_is_within(@span.rows, mixture.recipe, width, @block_count)
-  prove is_within(rest, @block_count)
   insert_payload(edit @payloads, @span, rest, payload)
   @span.insert(rest)
   true

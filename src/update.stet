@@ -18,10 +18,14 @@ pub data Coded { manifest: Manifest, page: Size, mixture: Mixture }
 pub type Download {
   pub readonly manifest: Manifest,
   pub readonly pages: List<Page>,
-  pub readonly wanted: Size,  // The first page that isn't complete, or the number of pages.
+  pub readonly wanted: Size,
 }
   claim @pages.size == @manifest.page_count() and @wanted <= @pages.size
   claim every held in @pages { held.block_size == @manifest.block_size }
+
+  // `wanted` is the first page that isn't complete, or the number of pages.
+  claim every number in 0..@wanted { @pages[number].is_complete() }
+  claim if @wanted < @pages.size { not @pages[@wanted].is_complete() }
 
 pub fn Manifest.page_size(self) -> Int { @block_size * width }
 pub fn Manifest.page_count(self) -> Int { @size.ceil_div(@page_size()) }
@@ -55,7 +59,7 @@ pub spec fn Download.agrees_with(self, release: Release) -> Bool {
 }
 
 pub fn Download.empty(manifest: Manifest) -> Download {
-  claim result.manifest == manifest
+  claim result.manifest == manifest and not result.is_complete()
   claim every release: Release {
     if manifest.agrees_with(release) { result.agrees_with(release) }
   }
@@ -73,6 +77,7 @@ pub fn Download.empty(manifest: Manifest) -> Download {
 pub fn Download.of(release: Release, max_block_size: ByteCount) -> Download {
   require release.bytes.size >= 1
   claim result.manifest.version == release.version and result.agrees_with(release)
+  claim result.is_complete()
 
   size = release.bytes.size
   manifest = Manifest { version: release.version, size, block_size: min(max_block_size, size) }
@@ -115,6 +120,7 @@ pub fn Download.store(edit self, coded: Coded) -> Bool {
   claim result == (old self).is_missing(coded)
   claim @manifest == old @manifest
   claim result or self == old self
+  claim if (old self).is_complete() { not result }
   claim every release: Release {
     if (old self).agrees_with(release) and coded.agrees_with(release) { @agrees_with(release) }
   }
@@ -127,6 +133,7 @@ pub fn Download.store(edit self, coded: Coded) -> Bool {
 
 pub fn Download.decoded(self) -> List<u8>? {
   claim (result is not none) == @pages.all(held => held.is_complete())
+  claim (result is not none) == @is_complete()
   claim every release: Release {
     if release.version == @manifest.version and @agrees_with(release) and result is some(bytes) {
       bytes == release.bytes

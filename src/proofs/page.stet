@@ -78,3 +78,19 @@ proof fn complete_rows_are_blocks(page: Page, block: Int) {
   prove has_bit(low_bits(page.block_count), block)
   prove is_within(page.span.rows[block], page.block_count)
 }
+
+// While the blocks go in one by one, the next one has nothing in common with those before it.
+proof fn next_block_is_new(held: Span, block: Int) {
+  require 0 <= block < width, held.pivots == low_bits(block)
+  claim held.remainder(bit(block)) == bit(block) and pivot_of(bit(block)) == block
+  claim low_bits(block) | bit(block) == low_bits(block + 1)
+
+  one_row_is_picked(held.rows, block, width)
+}
+
+proof fn one_row_is_picked(rows: [Recipe; width], at: Int, count: Int) {
+  require 0 <= at < width, 0 <= count <= width
+  claim combined(rows, bit(at), count) == if at < count { rows[at] } else { 0 }
+
+  if count > 0 { one_row_is_picked(rows, at, count - 1) }
+}
