@@ -124,6 +124,10 @@ pub fn Page.store(edit self, mixture: Mixture) -> Bool {
   require mixture.payload.size == @block_size, is_within(mixture.recipe, @block_count)
   claim result == not (old @span).can_build(mixture.recipe)
   claim result or self == old self
+  claim @span.extends(old @span, mixture.recipe) and @span.can_build(mixture.recipe) by {
+    span.remainder_adds_the_recipe(old @span, @span, mixture.recipe)
+  }
+
   claim if (old self).is_complete() { not result }
   claim if result {
     @span.pivots == old @span.pivots | bit(pivot_of((old @span).remainder(mixture.recipe)))

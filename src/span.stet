@@ -1,6 +1,8 @@
 // What can be built from some mixtures, going by their recipes alone. This is linear algebra over
 // GF(2), in which adding is exclusive-or.
 
+part proofs/span
+
 // A recipe has a bit for each block, so this many blocks can be mixed together.
 pub const width = 64
 
@@ -34,6 +36,13 @@ pub spec fn combined(rows: [Recipe; width], pick: Pick, count: Int) -> Recipe {
 // Some of the rows combine to give the recipe.
 pub spec fn Span.can_build(self, recipe: Recipe) -> Bool {
   any pick: Pick { combined(@rows, pick, width) == recipe }
+}
+
+// It builds all that `before` did, with or without the added recipe mixed in, and nothing else.
+pub spec fn Span.extends(self, before: Span, added: Recipe) -> Bool {
+  every recipe: Recipe {
+    @can_build(recipe) == (before.can_build(recipe) or before.can_build(recipe ^ added))
+  }
 }
 
 pub fn Span.new() -> Span {
@@ -99,6 +108,9 @@ pub fn Span.pick_beyond(self, other: Span, drawn: Pick) -> Pick? {
 pub fn Span.add(edit self, recipe: Recipe) -> Bool {
   claim result == not (old self).can_build(recipe)
   claim result or self == old self
+  claim @extends(old self, recipe) and @can_build(recipe) by {
+    remainder_adds_the_recipe(old self, self, recipe)
+  }
 
   rest = @remainder(recipe)
   if rest == 0 { return false }

@@ -115,12 +115,26 @@ pub spec fn Download.is_missing(self, coded: Coded) -> Bool {
     and not @pages[coded.page].span.can_build(coded.mixture.recipe)
 }
 
+// The mixture is of this update, and can be built from those that are held.
+pub spec fn Download.can_build(self, coded: Coded) -> Bool {
+  coded.manifest == @manifest
+    and coded.page < @pages.size
+    and @pages[coded.page].span.can_build(coded.mixture.recipe)
+}
+
 // Keeps a mixture if it adds to this update, and returns whether it did.
 pub fn Download.store(edit self, coded: Coded) -> Bool {
   claim result == (old self).is_missing(coded)
   claim @manifest == old @manifest
   claim result or self == old self
   claim if (old self).is_complete() { not result }
+
+  // The mixture is gained, and nothing is lost.
+  claim if result { @can_build(coded) }
+  claim every other: Coded {
+    if (old self).can_build(other) { @can_build(other) }
+  }
+
   claim every release: Release {
     if (old self).agrees_with(release) and coded.agrees_with(release) { @agrees_with(release) }
   }

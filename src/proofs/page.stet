@@ -85,12 +85,5 @@ proof fn next_block_is_new(held: Span, block: Int) {
   claim held.remainder(bit(block)) == bit(block) and pivot_of(bit(block)) == block
   claim low_bits(block) | bit(block) == low_bits(block + 1)
 
-  one_row_is_picked(held.rows, block, width)
-}
-
-proof fn one_row_is_picked(rows: [Recipe; width], at: Int, count: Int) {
-  require 0 <= at < width, 0 <= count <= width
-  claim combined(rows, bit(at), count) == if at < count { rows[at] } else { 0 }
-
-  if count > 0 { one_row_is_picked(rows, at, count - 1) }
+  span.one_row_is_picked(held.rows, block, width)
 }
