@@ -12,7 +12,13 @@ const reserve_share = 10
 pub data Offer { target: CarId, coded: Coded }
 
 // Every packet reports what its sender has. `need` is none once the sender has decoded.
-pub data Packet { sender: CarId, manifest: Manifest, need: Need?, offer: Offer? }
+pub type Packet {
+  pub readonly sender: CarId,
+  pub readonly manifest: Manifest,
+  pub readonly need: Need?,
+  pub readonly offer: Offer?,
+}
+  claim if @offer is some(offer) { offer.coded.manifest == @manifest }
 
 pub type Car {
   pub readonly id: CarId,
@@ -36,8 +42,37 @@ pub spec fn Car.agrees_with(self, release: Release) -> Bool {
   if @download is some(download) { download.agrees_with(release) }
 }
 
+// The mixture isn't of an older version, and the car can't build it. A car has nothing to build
+// with if the version is new to it.
+pub spec fn Car.is_missing(self, coded: Coded) -> Bool {
+  if @download is some(held) and held.manifest.version >= coded.manifest.version {
+    held.is_missing(coded)
+  } else {
+    coded.is_part_of(coded.manifest)
+  }
+}
+
+pub spec fn Car.can_build(self, coded: Coded) -> Bool {
+  @download is some(held) and held.can_build(coded)
+}
+
+// All that hearing of an update may do to what a car holds. Only a newer version makes it start
+// again. Otherwise it loses nothing, and it changes only by storing a mixture before it has
+// decoded.
+pub spec fn Car.follows(self, before: Car, heard: Manifest, has_stored: Bool) -> Bool {
+  download = @download else return false
+  if before.download is some(held) and held.manifest.version >= heard.version {
+    if not has_stored { return download == held }
+    download.manifest == held.manifest and not held.is_complete() and every coded: Coded {
+      if held.can_build(coded) { download.can_build(coded) }
+    }
+  } else {
+    download.manifest == heard and (has_stored or not download.is_complete())
+  }
+}
+
 pub fn Car.new(id: CarId, budget: Size, announcements: Size) -> Car {
-  claim result.sent == 0 and result.budget == budget
+  claim result.sent == 0 and result.budget == budget and result.download is none
   claim every release: Release { result.agrees_with(release) }
 
   Car {
@@ -72,10 +107,9 @@ pub fn Car.decoded(self) -> List<u8>? {
 
 // Takes in a mixture from the transmitter or a neighbor, and returns whether it was stored.
 pub fn Car.hear_mixture(edit self, coded: Coded, now: Slot) -> Bool {
-  claim if old @download is some(held) and coded.manifest.version <= held.manifest.version {
-    result == held.is_missing(coded) and (result or @download == old @download)
-  }
-
+  claim result == (old self).is_missing(coded)
+  claim if result { @can_build(coded) }
+  claim @follows(old self, coded.manifest, result)
   claim @sent == old @sent and @budget == old @budget
   claim every release: Release {
     if (old self).agrees_with(release) and coded.agrees_with(release) { @agrees_with(release) }
@@ -96,6 +130,9 @@ pub fn Car.hear_mixture(edit self, coded: Coded, now: Slot) -> Bool {
 
 // Takes in a neighbor's packet, and returns whether it had a mixture that was stored.
 pub fn Car.hear(edit self, packet: Packet, now: Slot) -> Bool {
+  claim result == (packet.offer is some(offer) and (old self).is_missing(offer.coded))
+  claim if result and packet.offer is some(offer) { @can_build(offer.coded) }
+  claim @follows(old self, packet.manifest, result)
   claim @sent == old @sent and @budget == old @budget
   claim every release: Release {
     if (old self).agrees_with(release) and packet.agrees_with(release) { @agrees_with(release) }
@@ -131,6 +168,11 @@ fn Packet.has_something(self) -> Bool {
 
 // Drops everything about an older version. What has been spent on it stays spent.
 fn Car.hear_of(edit self, manifest: Manifest) {
+  claim @follows(old self, manifest, false)
+  claim every coded: Coded {
+    if coded.manifest == manifest { @is_missing(coded) == (old self).is_missing(coded) }
+  }
+
   claim @sent == old @sent and @budget == old @budget
   claim every release: Release {
     if (old self).agrees_with(release) and manifest.agrees_with(release) { @agrees_with(release) }

@@ -58,8 +58,20 @@ pub spec fn Download.agrees_with(self, release: Release) -> Bool {
   }
 }
 
+// It has at least one block of that update in it.
+pub spec fn Coded.is_part_of(self, manifest: Manifest) -> Bool {
+  @manifest == manifest and @page < manifest.page_count() and @mixture.recipe != 0
+}
+
 pub fn Download.empty(manifest: Manifest) -> Download {
   claim result.manifest == manifest and not result.is_complete()
+  claim every held in result.pages { held.span.pivots == 0 }
+  claim every coded: Coded { result.is_missing(coded) == coded.is_part_of(manifest) } by {
+    if coded.page < result.pages.size {
+      span.empty_builds_nothing(result.pages[coded.page].span, coded.mixture.recipe)
+    }
+  }
+
   claim every release: Release {
     if manifest.agrees_with(release) { result.agrees_with(release) }
   }

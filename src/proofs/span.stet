@@ -132,3 +132,12 @@ pub proof fn one_row_is_picked(rows: [Recipe; width], at: Int, count: Int) {
 
   if count > 0 { one_row_is_picked(rows, at, count - 1) }
 }
+
+pub proof fn empty_builds_nothing(held: Span, recipe: Recipe) {
+  require held.pivots == 0
+  claim held.can_build(recipe) == (recipe == 0)
+
+  only_pivots_matter(held, recipe, 0, width)
+  nothing_is_picked(held.rows, width)
+  prove held.remainder(recipe) == recipe
+}
