@@ -204,6 +204,7 @@ pub fn Car.take_turn(edit self, now: Slot, edit rng: Rng) -> Packet? {
   }
 
   claim @download == old @download
+  claim if result is some(packet) { @download?.manifest == packet.manifest }
   claim every release: Release {
     if (old self).agrees_with(release) and result is some(packet) { packet.agrees_with(release) }
   }

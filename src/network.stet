@@ -7,8 +7,9 @@ import ./outcome { CarOutcome, Fate, Outcome, Traffic }
 import ./page { ByteCount }
 import ./radio { Conditions, Radio }
 import ./timer { Slot }
+import ./timesheet { Timesheet }
 import ./transmitter { Transmitter }
-import ./update { Release }
+import ./update { Manifest, Release }
 
 pub data Settings {
   conditions: Conditions,
@@ -29,12 +30,20 @@ pub type Network {
   rng: Rng,
   now: Slot,
   turns: List<Slot?>,  // Each car's `next_turn`, kept side by side so that they're quick to scan.
-  decoded_in: List<Slot?>,  // How long each car took over the last version.
   traffic: List<Traffic>,
   transmitter_traffic: Traffic,
-  decoding_times: List<List<Slot>>,
+  timesheet: Timesheet,
 }
   claim every index, release in @releases { release.version == index + 1 }
+
+  // Every version that's about has been released, and is cut into blocks in only one way.
+  claim @released <= @releases.size
+  claim if @transmitter is some(transmitter) {
+    is_released(transmitter.on_air.manifest, @released, @settings)
+  }
+  claim every parked in @cars {
+    if parked.download is some(download) { is_released(download.manifest, @released, @settings) }
+  }
 
   // All that the transmitter and the cars hold was made from the version whose number it bears.
   claim every release in @releases {
@@ -50,6 +59,18 @@ pub type Network {
     parked.budget == @settings.budget and parked.sent == @traffic[id].total()
   }
 
+  // A car has a time exactly when it has decoded the last version.
+  claim @timesheet.by_version.size == @releases.size and @timesheet.by_car.size == @cars.size
+  claim every id, parked in @cars {
+    (@timesheet.by_car[id] is not none)
+      == (parked.version() == @releases.size and parked.has_decoded())
+  }
+
+spec fn is_released(manifest: Manifest, released: Int, settings: Settings) -> Bool {
+  1 <= manifest.version <= released
+    and manifest.block_size == min(settings.block_size, manifest.size)
+}
+
 // At any point in any run, whatever a car decodes is the version that it takes it for.
 pub proof fn cars_decode_the_original(network: Network, parked: Car, release: Release) {
   require network.cars.has(parked), network.releases.has(release)
@@ -63,6 +84,9 @@ pub fn run(lot: Lot, updates: [List<u8>], settings: Settings) -> Outcome {
   require updates.size >= 1, updates.all(bytes => bytes.size >= 1)
   claim result.cars.size == lot.spots.size
   claim every each_car in result.cars { each_car.traffic.total() <= settings.budget }
+  claim result.decoding_times.size == updates.size
+  claim result.decoding_times[updates.size - 1].size
+    == result.cars.count(each_car => each_car.fate is :decoded(_))
 
   var network = Network.new(lot, updates, settings)
   while network.step() {}
@@ -81,10 +105,9 @@ fn Network.new(lot: Lot, updates: [List<u8>], settings: Settings) -> Network {
     rng: random.new(settings.seed),
     now: 0,
     turns: List.filled_by(car_count, _ => none),
-    decoded_in: List.filled_by(car_count, _ => none),
     traffic: List.filled(car_count, Traffic {}),
     transmitter_traffic: Traffic {},
-    decoding_times: List.filled(updates.size, List<Slot>()),
+    timesheet: Timesheet.new(settings.release_gap, updates.size, car_count),
   }
 }
 
@@ -112,10 +135,8 @@ fn Network.step(edit self) -> Bool {
   true
 }
 
-fn Network.release_slot(self, index: Size) -> Slot { index * Int(@settings.release_gap) }
-
 fn Network.next_release(self) -> Slot? {
-  if @released < @releases.size { @release_slot(@released) } else { none }
+  if @released < @releases.size { @timesheet.release_slot(@released + 1) } else { none }
 }
 
 fn Network.next_busy_slot(self) -> Slot? {
@@ -140,13 +161,17 @@ fn Network.run_transmitter(edit self) {
   edit transmitter = @transmitter else panic("a version has been released")
   coded = transmitter.broadcast(edit @rng)
   listeners = @radio.send_from_transmitter(edit @rng)
-  var storers = List<CarId>()
+  var stored: Size = 0
   for id in listeners {
-    if @cars[id].hear_mixture(coded, @now) { storers.push(id) }
+    if @cars[id].hear_mixture(coded, @now) {
+      stored += 1
+      record_decoding(edit @timesheet, id, @cars[id], @releases, @now)
+    }
+
+    @turns[id] = @cars[id].next_turn()
   }
 
-  @transmitter_traffic.count_mixture(listeners.size, storers.size)
-  @after_delivery(listeners, storers)
+  @transmitter_traffic.count_mixture(listeners.size, stored)
 }
 
 fn Network.give_turn(edit self, sender: CarId) {
@@ -154,39 +179,43 @@ fn Network.give_turn(edit self, sender: CarId) {
   @turns[sender] = @cars[sender].next_turn()
   packet = sent else return
   listeners = @radio.send(sender, @now, edit @rng)
-  var storers = List<CarId>()
+  var stored: Size = 0
   for id in listeners {
-    if @cars[id].hear(packet, @now) { storers.push(id) }
+    if @cars[id].hear(packet, @now) {
+      stored += 1
+      record_decoding(edit @timesheet, id, @cars[id], @releases, @now)
+    }
+
+    @turns[id] = @cars[id].next_turn()
   }
 
   edit traffic = @traffic[sender]
   if packet.offer is none {
     traffic.reports += 1
   } else {
-    traffic.count_mixture(listeners.size, storers.size)
+    traffic.count_mixture(listeners.size, stored)
     if packet.need is not none { traffic.early += 1 }
   }
-
-  @after_delivery(listeners, storers)
 }
 
-fn Network.after_delivery(edit self, listeners: [CarId], storers: [CarId]) {
-  for id in listeners { @turns[id] = @cars[id].next_turn() }
-  for id in storers {
-    if @cars[id].has_decoded() { @record_decoding(id) }
-  }
-}
+// The car has just stored a mixture, which may have been the last that it needed.
+fn record_decoding(
+  edit timesheet: Timesheet,
+  id: CarId,
+  parked: Car,
+  releases: [Release],
+  now: Slot,
+) {
+  proved require id < timesheet.by_car.size and timesheet.by_car[id] is none
 
-fn Network.record_decoding(edit self, id: CarId) {
-  index = (@cars[id].version() else panic("a car that has decoded has a version")) - 1
-  if @cars[id].decoded() != @releases[index].bytes { panic("a car decoded the wrong bytes") }
-  time = @now + 1 - @release_slot(index)
-  @decoding_times[index].push(time)
-  if index == @releases.size - 1 { @decoded_in[id] = time }
+  if not parked.has_decoded() { return }
+  version = parked.version() else panic("a car that has decoded has a version")
+  if parked.decoded() != releases[version - 1].bytes { panic("a car decoded the wrong bytes") }
+  timesheet.record(id, version, now)
 }
 
 fn Network.fate(self, id: CarId, is_reachable: Bool) -> Fate {
-  if @decoded_in[id] is some(time) { return :decoded(time) }
+  if @timesheet.by_car[id] is some(time) { return :decoded(time) }
   if @cars[id].version() == @releases.size { return :incomplete }
   if is_reachable { :never_told } else { :out_of_reach }
 }
@@ -199,5 +228,5 @@ fn Network.outcome(self) -> Outcome {
     is_spent: @cars[id].sent == @cars[id].budget,
   })
 
-  Outcome { cars, transmitter: @transmitter_traffic, decoding_times: @decoding_times }
+  Outcome { cars, transmitter: @transmitter_traffic, decoding_times: @timesheet.by_version }
 }

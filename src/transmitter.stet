@@ -8,13 +8,14 @@ pub type Transmitter { pub readonly on_air: Download, next_page: Size }
 pub fn Transmitter.new(release: Release, block_size: ByteCount) -> Transmitter {
   require release.bytes.size >= 1
   claim result.on_air.manifest.version == release.version and result.on_air.agrees_with(release)
+  claim result.on_air.manifest.block_size == min(block_size, release.bytes.size)
 
   Transmitter { on_air: Download.of(release, block_size), next_page: 0 }
 }
 
 // A random mixture of each page in turn. It's never the mixture of no blocks.
 pub fn Transmitter.broadcast(edit self, edit rng: Rng) -> Coded {
-  claim @on_air == old @on_air
+  claim @on_air == old @on_air and result.manifest == @on_air.manifest
   claim every release: Release {
     if @on_air.agrees_with(release) { result.agrees_with(release) }
   }

@@ -90,6 +90,7 @@ pub fn Download.of(release: Release, max_block_size: ByteCount) -> Download {
   require release.bytes.size >= 1
   claim result.manifest.version == release.version and result.agrees_with(release)
   claim result.is_complete()
+    and result.manifest.block_size == min(max_block_size, release.bytes.size)
 
   size = release.bytes.size
   manifest = Manifest { version: release.version, size, block_size: min(max_block_size, size) }
