@@ -9,7 +9,7 @@ import ./radio { Conditions, Radio }
 import ./timer { Slot }
 import ./timesheet { Timesheet }
 import ./transmitter { Transmitter }
-import ./update { Manifest, Release }
+import ./update { Download, Manifest, Release }
 
 pub data Settings {
   conditions: Conditions,
@@ -84,6 +84,38 @@ pub fn run(lot: Lot, updates: [List<u8>], settings: Settings) -> Outcome {
   require updates.size >= 1, updates.all(bytes => bytes.size >= 1)
   claim result.cars.size == lot.spots.size
   claim every each_car in result.cars { each_car.traffic.total() <= settings.budget }
+  claim every each_car in result.cars {
+    each_car.is_spent == (each_car.traffic.total() == settings.budget)
+  }
+
+  // All that a car holds was mixed from the one update whose number it bears.
+  claim result.downloads.size == result.cars.size
+  claim every download in result.downloads {
+    if download is some(held) {
+      1 <= held.manifest.version <= updates.size
+        and held.is_from(updates[held.manifest.version - 1])
+    }
+  }
+
+  // A car that holds all of a version decodes that update's bytes.
+  claim every held: Download {
+    if held.decoded() returns bytes {
+      if result.downloads.has(held) and held.is_complete() {
+        bytes == updates[held.manifest.version - 1]
+      }
+    }
+  }
+
+  // A car is reported as decoded exactly when it holds all of the last version, and as incomplete
+  // exactly when it has heard of that version and holds less.
+  claim every id, each_car in result.cars {
+    if result.downloads[id] is some(held) and held.manifest.version == updates.size {
+      if held.is_complete() { each_car.fate is :decoded(_) } else { each_car.fate is :incomplete }
+    } else {
+      each_car.fate is :never_told | :out_of_reach
+    }
+  }
+
   claim result.decoding_times.size == updates.size
   claim result.decoding_times[updates.size - 1].size
     == result.cars.count(each_car => each_car.fate is :decoded(_))
@@ -94,6 +126,9 @@ pub fn run(lot: Lot, updates: [List<u8>], settings: Settings) -> Outcome {
 }
 
 fn Network.new(lot: Lot, updates: [List<u8>], settings: Settings) -> Network {
+  claim result.releases.size == updates.size
+  claim every at, bytes in updates { result.releases[at].bytes == bytes }
+
   car_count = lot.spots.size
   Network {
     settings,
@@ -113,6 +148,8 @@ fn Network.new(lot: Lot, updates: [List<u8>], settings: Settings) -> Network {
 
 // Runs the next slot in which anything can happen. Returns false if there's none.
 fn Network.step(edit self) -> Bool {
+  claim @releases == old @releases
+
   @now = @next_busy_slot() else return false
   while @next_release() == @now {
     @transmitter = Transmitter.new(@releases[@released], @settings.block_size)
@@ -221,6 +258,8 @@ fn Network.fate(self, id: CarId, is_reachable: Bool) -> Fate {
 }
 
 fn Network.outcome(self) -> Outcome {
+  claim result.downloads == @cars.map(parked => parked.download)
+
   reachable = @radio.reachable()
   cars = List.filled_by(@cars.size, id => CarOutcome {
     fate: @fate(id, reachable[id]),
@@ -228,5 +267,10 @@ fn Network.outcome(self) -> Outcome {
     is_spent: @cars[id].sent == @cars[id].budget,
   })
 
-  Outcome { cars, transmitter: @transmitter_traffic, decoding_times: @timesheet.by_version }
+  Outcome {
+    cars,
+    transmitter: @transmitter_traffic,
+    decoding_times: @timesheet.by_version,
+    downloads: proof_only(@cars.map(parked => parked.download)),
+  }
 }

@@ -15,6 +15,11 @@ fn settings_with(budget: Size = 10_000, loss: Loss = 0.0, seed: Int = 1) -> Sett
 
 fn bytes_of(size: Size, seed: Int = 0) -> List<u8> { random.new(seed).bytes(size) }
 
+// All that the report is made from. An Outcome has no `==`, since one field is only for proofs.
+fn facts(outcome: Outcome) -> (List<CarOutcome>, Traffic, List<List<Slot>>) {
+  (outcome.cars, outcome.transmitter, outcome.decoding_times)
+}
+
 fn fates(outcome: Outcome) -> List<Fate> { outcome.cars.map(each_car => each_car.fate) }
 
 test "one block moves down a line of cars: an announcement, a request and a mixture for each hop" {
@@ -114,7 +119,7 @@ fn Scene.network(self) -> Network {
 
 test "in any lot, the outcome is that of a plain run" (scene: Scene) {
   (parked, updates, settings) = scene.inputs()
-  expect run(parked, updates, settings) == plain_run(parked, updates, settings)
+  expect facts(run(parked, updates, settings)) == facts(plain_run(parked, updates, settings))
 }
 
 test "a busy lot with three versions has every kind of mixture, and a plain run's outcome" {
@@ -122,7 +127,7 @@ test "a busy lot with three versions has every kind of mixture, and a plain run'
   updates = [bytes_of(30, 1), bytes_of(140, 2), bytes_of(9, 3)]
   settings = Settings { ..settings_with(budget: 200, loss: 0.5), release_gap: each(40, 400) }
   outcome = run(parked, updates, settings)
-  expect outcome == plain_run(parked, updates, settings)
+  expect facts(outcome) == facts(plain_run(parked, updates, settings))
   for traffic in [outcome.transmitter, outcome.cars[0].traffic] {
     expect traffic.useful > 0 and traffic.redundant > 0 and traffic.unheard > 0
   }
@@ -153,7 +158,7 @@ test "in any lot, the outcome agrees with the cars, and none overspends" (scene:
 
   var again = scene.network()
   while again.step() {}
-  expect again.outcome() == outcome
+  expect facts(again.outcome()) == facts(outcome)
 }
 
 test "every car decodes in a lot where each has more neighbors than it can remember" {

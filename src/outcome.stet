@@ -1,5 +1,6 @@
 // What happened in a run.
 import ./timer { Slot }
+import ./update { Download }
 
 // How a car ended up, as far as the last version goes. All but the first are stranded.
 pub type Fate = decoded(Slot) | incomplete | never_told | out_of_reach
@@ -21,6 +22,8 @@ pub data Outcome {
   transmitter: Traffic,
   // For each version, how long after its release each car that decoded it did so, in rising order.
   decoding_times: List<List<Slot>>,
+  // What each car held at the end, so that claims can tie its fate to its bytes.
+  downloads: ProofOnly<List<Download?>> = proof_only([]),
 }
 
 pub fn Fate.time(self) -> Slot? {

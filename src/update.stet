@@ -52,10 +52,13 @@ pub spec fn Coded.agrees_with(self, release: Release) -> Bool {
 }
 
 pub spec fn Download.agrees_with(self, release: Release) -> Bool {
-  if @manifest.version == release.version {
-    @manifest.agrees_with(release)
-      and every number, held in @pages { held.is_from(page_of(release.bytes, @manifest, number)) }
-  }
+  if @manifest.version == release.version { @is_from(release.bytes) }
+}
+
+// Everything that's held was mixed from `original`.
+pub spec fn Download.is_from(self, original: [u8]) -> Bool {
+  @manifest.size == original.size
+    and every number, held in @pages { held.is_from(page_of(original, @manifest, number)) }
 }
 
 // It has at least one block of that update in it.
@@ -161,17 +164,15 @@ pub fn Download.store(edit self, coded: Coded) -> Bool {
 pub fn Download.decoded(self) -> List<u8>? {
   claim (result is not none) == @pages.all(held => held.is_complete())
   claim (result is not none) == @is_complete()
-  claim every release: Release {
-    if release.version == @manifest.version and @agrees_with(release) and result is some(bytes) {
-      bytes == release.bytes
-    }
+  claim every original: List<u8> {
+    if @is_from(original) and result is some(bytes) { bytes == original }
   }
 
   var bytes = List<u8>()
   for number, held in @pages {
-    invariant every release: Release {
-      if release.version == @manifest.version and @agrees_with(release) {
-        bytes == release.bytes[..min(number * @manifest.page_size(), release.bytes.size)]
+    invariant every original: List<u8> {
+      if @is_from(original) {
+        bytes == original[..min(number * @manifest.page_size(), original.size)]
       }
     }
 
