@@ -38,6 +38,14 @@ pub spec fn Packet.agrees_with(self, release: Release) -> Bool {
     and if @offer is some(offer) { offer.coded.agrees_with(release) } else { true }
 }
 
+// It says that its sender has decoded, or else just what it holds of the page that it wants.
+pub spec fn Packet.reports_truly(self, sender: Car) -> Bool {
+  download = sender.download else return false
+  if @sender != sender.id or @manifest != download.manifest { return false }
+  need = @need else return download.is_complete()
+  need.page == download.wanted and download.pages.get(need.page)?.span == need.held
+}
+
 pub spec fn Car.agrees_with(self, release: Release) -> Bool {
   if @download is some(download) { download.agrees_with(release) }
 }
@@ -110,6 +118,12 @@ pub fn Car.hear_mixture(edit self, coded: Coded, now: Slot) -> Bool {
   claim result == (old self).is_missing(coded)
   claim if result { @can_build(coded) }
   claim @follows(old self, coded.manifest, result)
+  claim if @version() == (old self).version() {
+    identical(@neighbors, old @neighbors)
+  } else {
+    @neighbors.needs.size == 0
+  }
+
   claim @sent == old @sent and @budget == old @budget
   claim every release: Release {
     if (old self).agrees_with(release) and coded.agrees_with(release) { @agrees_with(release) }
@@ -133,6 +147,17 @@ pub fn Car.hear(edit self, packet: Packet, now: Slot) -> Bool {
   claim result == (packet.offer is some(offer) and (old self).is_missing(offer.coded))
   claim if result and packet.offer is some(offer) { @can_build(offer.coded) }
   claim @follows(old self, packet.manifest, result)
+
+  // The sender's report of this version becomes the car's record of it.
+  claim if @download?.manifest == packet.manifest and packet.offer?.target != packet.sender {
+    @neighbors.needs.get(packet.sender) == packet.need
+  }
+
+  // No record of an older version outlives it.
+  claim if @version() != (old self).version() {
+    every id, _ in @neighbors.needs { id == packet.sender }
+  }
+
   claim @sent == old @sent and @budget == old @budget
   claim every release: Release {
     if (old self).agrees_with(release) and packet.agrees_with(release) { @agrees_with(release) }
@@ -199,12 +224,20 @@ pub fn Car.next_turn(self) -> Slot? {
 pub fn Car.take_turn(edit self, now: Slot, edit rng: Rng) -> Packet? {
   // Every packet is paid for.
   claim @budget == old @budget and @sent == old @sent + if result is none { 0 } else { 1 }
+
+  // A mixture is one that its target appeared to lack, and afterwards no neighbor appears to.
   claim if result is some(packet) and packet.offer is some(offer) {
     (old @neighbors).appears_to_lack(offer.target, offer.coded.page, offer.coded.mixture.recipe)
+      and every id: CarId {
+        not @neighbors.appears_to_lack(id, offer.coded.page, offer.coded.mixture.recipe)
+      }
   }
 
+  // Until it has decoded, it relays nothing with the last tenth of its budget.
+  claim if result?.offer is not none and not @has_decoded() { @budget - @sent >= @budget / 10 }
+
+  claim if result is some(packet) { packet.reports_truly(self) }
   claim @download == old @download
-  claim if result is some(packet) { @download?.manifest == packet.manifest }
   claim every release: Release {
     if (old self).agrees_with(release) and result is some(packet) { packet.agrees_with(release) }
   }

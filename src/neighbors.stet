@@ -30,10 +30,30 @@ pub spec fn Neighbors.is_useful(self, choice: Choice, download: Download) -> Boo
   @appears_to_lack(choice.target, choice.page, combined(held.span.rows, choice.pick, width))
 }
 
-pub fn Neighbors.new() -> Neighbors { Neighbors { needs: Map(), next_evicted: 0 } }
+// What's believed of a neighbor once it's supposed to have heard a mixture.
+pub spec fn Need.follows(self, before: Need, page: Int, recipe: Recipe) -> Bool {
+  opaque
+  if before.page != page { return self == before }
+  @page == page and @held.extends(before.held, recipe) and @held.can_build(recipe)
+}
+
+pub fn Neighbors.new() -> Neighbors {
+  claim result.needs.size == 0
+
+  Neighbors { needs: Map(), next_evicted: 0 }
+}
 
 // A neighbor's own word replaces whatever was assumed about it.
 pub fn Neighbors.note(edit self, id: CarId, need: Need?) {
+  claim @needs.get(id) == need
+
+  // Another neighbor is forgotten only to make room.
+  claim every other: CarId {
+    if other != id and @needs.get(other) != (old @needs).get(other) {
+      not @needs.has(other) and @needs.size == table_size
+    }
+  }
+
   reported = need else {
     @needs.swap_remove(id)
     return
@@ -50,13 +70,34 @@ pub fn Neighbors.note(edit self, id: CarId, need: Need?) {
 // Supposes that a broadcast arrived. A neighbor that missed it will say so, and one that has fallen
 // silent can't keep this car sending.
 pub fn Neighbors.assume_heard(edit self, page: Size, recipe: Recipe) {
+  claim every id: CarId { @needs.has(id) == (old @needs).has(id) }
+  claim every id, need in @needs { need.follows((old @needs)[id], page, recipe) }
+
   for _, edit need in @needs {
+    invariant every id: CarId { @needs.has(id) == (old @needs).has(id) }
+    invariant every id, noted in @needs {
+      if _rest.has(id) {
+        noted == (old @needs)[id]
+      } else {
+        noted.follows((old @needs)[id], page, recipe)
+      }
+    }
+
     if need.page == page { _ = need.held.add(recipe) }
   }
 }
 
 // Another car sent this to `target`, which spares this car from answering the same request.
 pub fn Neighbors.overhear(edit self, target: CarId, page: Size, recipe: Recipe) {
+  claim every id: CarId { @needs.has(id) == (old @needs).has(id) }
+  claim every id, need in @needs {
+    if id == target {
+      need.follows((old @needs)[id], page, recipe)
+    } else {
+      need == (old @needs)[id]
+    }
+  }
+
   if edit @needs.get(target) is some(need) and need.page == page { _ = need.held.add(recipe) }
 }
 
