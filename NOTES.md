@@ -24,6 +24,8 @@
   layout is an empty row, and counts toward `--front-rows`.
 - The transmitter has its own frequency and no budget. It sends one mixture in each slot, and stops
   once the front rows have decoded, or when the next version is released.
+- A car starts to ask once it stores a mixture or hears a neighbor that has one. Hearing a neighbor that
+  has nothing isn't enough, though it does make the car drop an older version.
 - A car that has started collecting and stops getting mixtures asks again after 32 slots, and then at
   doubling gaps of up to 512, until it decodes or its budget is spent.
 - Until it has decoded, a car keeps the last tenth of its budget for asking, and relays nothing with it.

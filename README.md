@@ -48,6 +48,12 @@ grow with the number of cars times the update's size.
   links leads to it, **never told** if one does but it heard nothing of that version, and
   **incomplete** if it heard of it but didn't get enough mixtures.
 
+Links and batteries aren't always enough. A car asks for a version only after it hears a neighbor that
+has some of it, and a car that has decoded says so just `--announcements` times. A car that misses all
+of those packets stays stranded with battery to spare, and so do the cars that depend on it. It's never
+told, or incomplete if it overheard another car ask. With 30 rows of one car, a 2,000-byte update and
+`--range 1 --car-loss 0.8 --seed 8`, 28 cars are never told. With `--announcements 40`, all 30 decode.
+
 ## How it works
 An update is cut into pages of 64 blocks, and a mixture combines blocks of one page. Every packet that
 a car sends reports exactly what it can derive of its first unfinished page. When the air is free, a
@@ -68,6 +74,6 @@ Proved, for every layout, update and pattern of losses:
 - A car sends a mixture only if its record of some neighbor says that the neighbor can't build it.
   Keeping those records up to date is only tested.
 
-Only tested: that cars do decode when links and batteries allow it, that a run ends, that the same
+Only tested: that with battery to spare every car in reach decodes if cars lose no packets, that a run ends, that the same
 inputs give the same report, reading the layout and the options, the radio, the times, the kinds of
 useless mixtures and stranded cars, and the report's text.

@@ -130,3 +130,12 @@ test "a car doesn't answer a request that it has heard another car answer" {
   _ = other.hear(one.speak(2), 2)
   expect other.speak(3).offer is none
 }
+
+test "a car that has heard only a request for the update doesn't ask for it" {
+  var full = car_with(0, source_of(1, "a"), [1])
+  var asker = Car.new(1, 100, 3)
+  var far = Car.new(2, 100, 3)
+  _ = asker.hear(full.speak(), 0)
+  _ = far.hear(asker.speak(1), 1)
+  expect far.version() == 1 and far.talk_alone().is_empty()
+}

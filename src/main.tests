@@ -73,3 +73,14 @@ test "a reader that goes away, as head does, ends the tool quietly" with scenari
     expect process.wait_for_exit(1m) == 141
   })
 }
+
+test "cars that miss every announcement are never told, though they have battery" with scenarios {
+  with_tool(() => {
+    scenarios.write_file("long", "#\n".repeat(30))
+    scenarios.write_file("update", "x".repeat(2000))
+    command = "long update --range 1 --car-loss 0.8 --seed 8"
+    summary = run_command(command).stdout
+    expect summary.contains("never told: 28 ") and summary.contains("battery limit: 0\n")
+    expect run_command("{command} --announcements 40").stdout.ends_with("Stranded cars: 0\n")
+  })
+}

@@ -147,7 +147,9 @@ test "in any lot, the outcome agrees with the cars, and none overspends" (scene:
     expect reachable[id] or parked.version() is none
 
     // A car that holds part of an update doesn't give up while it has battery left.
-    if parked.download is some(download) and download.progress().rank() > 0 {
+    if parked.download is some(download)
+        and not download.is_complete()
+        and download.pages.any(held => held.span.rank() > 0) {
       expect parked.sent == scene.budget
     }
   }
@@ -159,6 +161,18 @@ test "in any lot, the outcome agrees with the cars, and none overspends" (scene:
   var again = scene.network()
   while again.step() {}
   expect facts(again.outcome()) == facts(outcome)
+}
+
+test "with battery to spare and no loss between cars, every car in reach decodes" (scene: Scene) {
+  (parked, updates, settings) = Scene { ..scene, car_loss: 0 }.inputs()
+  outcome = run(parked, updates, Settings { ..settings, budget: 100_000 })
+  expect fates(outcome).all(fate => fate is :decoded(_) | :out_of_reach)
+}
+
+test "with battery to spare and one version, every car that asks decodes" (scene: Scene) {
+  (parked, updates, settings) = scene.inputs()
+  outcome = run(parked, updates[..1], Settings { ..settings, budget: 100_000 })
+  expect outcome.cars.all(each_car => each_car.fate is :decoded(_) or each_car.traffic.total() == 0)
 }
 
 test "every car decodes in a lot where each has more neighbors than it can remember" {
