@@ -139,3 +139,78 @@ test "a car that has heard only a request for the update doesn't ask for it" {
   _ = far.hear(asker.speak(1), 1)
   expect far.version() == 1 and far.talk_alone().is_empty()
 }
+
+test "a mixture that's stored puts off the next request, and the gaps start again from 32" {
+  source = source_of(1, "abc")
+  var car = car_with(0, source, [1], budget: 6)
+  for now in [0, 32, 96] { _ = car.speak(now) }
+  expect car.hear_mixture(source.mix(0, 2), 100)
+  expect car.talk_alone() == [132, 164, 228]
+}
+
+test "a mixture that's sent stands in for a report" {
+  source = source_of(1, "ab")
+  var giver = car_with(0, source, [1], budget: 3), taker = car_with(1, source, [2])
+  _ = giver.hear(taker.speak(), 0)
+  expect giver.speak(10).offer is not none
+  expect giver.talk_alone() == [42, 74]
+}
+
+test "a car that finishes a page says so at once, and a neighbor that hears it starts to ask" {
+  source = source_of(1, "x".repeat(65))
+  var car = car_with(0, source, List.filled_by(63, block => u64(1) << block))
+  _ = car.speak()
+  expect car.hear_mixture(source.mix(0, u64(1) << 63), 5)
+  report = car.speak(5)
+  expect report.need == Need { page: 1, held: Span.new() }
+
+  var neighbor = Car.new(1, 100, 3)
+  _ = neighbor.hear(report, 5)
+  expect neighbor.speak(6).need == Need { page: 0, held: Span.new() }
+}
+
+test "each version is announced in full, however long the one before took" {
+  var car = car_with(0, source_of(1, "a"), [1])
+  _ = car.talk_alone()
+  expect car.hear_mixture(source_of(2, "x").mix(0, 1), 1000)
+  expect car.talk_alone() == [1000, 1032, 1096]
+}
+
+test "a car asks for a newer version at once, even if it had backed off over the older" {
+  var behind = car_with(0, source_of(1, "ab"), [1], budget: 5)
+  var ahead = car_with(1, source_of(2, "x"), [1])
+  for now in [0, 32, 96] { _ = behind.speak(now) }
+  _ = behind.hear(ahead.speak(100), 100)
+  expect behind.talk_alone() == [100, 132]
+}
+
+test "a car that has decoded may relay with all of its budget" {
+  source = source_of(1, "ab")
+  var giver = car_with(0, source, [1, 2], budget: 20), taker = car_with(1, source, [2])
+  request = taker.speak()
+  for now in 0..20 {
+    _ = giver.hear(request, now)
+    expect giver.speak(now).offer is not none
+  }
+
+  expect giver.next_turn() is none
+}
+
+test "a car passes on a mixture as soon as it has one for a neighbor that asked earlier" {
+  source = source_of(1, "abc")
+  var giver = car_with(0, source, [1]), taker = car_with(1, source, [1])
+  _ = giver.hear(taker.speak(), 0)
+  expect giver.speak(1).offer is none
+  expect giver.hear_mixture(source.mix(0, 2), 2)
+  expect giver.talk_alone()[0] <= 2
+}
+
+test "a car doesn't answer a mixture that it has already, if that was meant for another" {
+  source = source_of(1, "a")
+  var one = car_with(0, source, [1]), other = car_with(1, source, [1]), asker = Car.new(2, 100, 3)
+  _ = other.talk_alone()
+  _ = asker.hear(one.speak(), 0)
+  _ = one.hear(asker.speak(1), 1)
+  expect not other.hear(one.speak(2), 2)
+  expect other.talk_alone().is_empty()
+}

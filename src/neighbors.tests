@@ -52,3 +52,21 @@ test "a full table makes room for each newcomer, and in the end forgets the sile
 
   expect neighbors.needs.all((id, _) => id >= table_size)
 }
+
+test "a car remembers 64 neighbors" {
+  var neighbors = Neighbors.new()
+  for id in 0..100 { neighbors.note(id, need_of(0, [])) }
+  expect neighbors.needs.size == 64
+}
+
+test "each mixture is drawn afresh, so that two cars seldom send the same one" {
+  download = update_of(32)
+  var rng = random.new(1), neighbors = Neighbors.new(), recipes = Set<Recipe>()
+  neighbors.note(1, need_of(0, []))
+  for _ in 0..20 {
+    choice = neighbors.choose(download, edit rng) else panic("the neighbor lacks everything")
+    recipes.add(download.mix(choice.page, choice.pick).mixture.recipe)
+  }
+
+  expect recipes.size == 20
+}
