@@ -29,3 +29,41 @@ test "a gap, or a link that loses everything, puts a car out of reach" {
   expect radio_of(layout, car_loss: 1.0).reachable() == [true, false, false]
   expect radio_of(layout, transmitter_loss: 1.0).reachable() == [false, false, false]
 }
+
+test "as many rows hear the transmitter as the conditions say" {
+  front_rows = each(0..6)
+  conditions = Conditions { front_rows, transmitter_loss: 0.0, range: 1.0, car_loss: 0.0 }
+  var rng = random.new(1)
+  expect Radio.new(lot.parse("##\n".repeat(4)), conditions).send_from_transmitter(edit rng)
+    == List.filled_by(2 * min(front_rows, 4), id => id)
+}
+
+test "each listener loses a packet by itself" {
+  var radio = radio_of("###", transmitter_loss: 0.5, car_loss: 0.5), rng = random.new(1)
+  var from_transmitter = 0, from_car = 0
+  for now in 0..4000 {
+    if radio.send_from_transmitter(edit rng) == [0, 2] { from_transmitter += 1 }
+    if radio.send(1, now, edit rng) == [0] { from_car += 1 }
+  }
+
+  expect 420 < from_transmitter < 580
+  expect 890 < from_car < 1110
+}
+
+type Sender = Int where 0 <= it < 12
+
+test "a car may send exactly when it's more than two hops from every other sender" (
+  senders: List<Sender>,
+) {
+  // The last car has no neighbors.
+  var radio = radio_of("#".repeat(11) + ".#"), rng = random.new(1), on_air = List<Sender>()
+  for sender in senders {
+    is_near = on_air.any(
+      other => other == sender or (max(other, sender) < 11 and (other - sender).abs() <= 2)
+    )
+    expect radio.is_clear(sender, 7) == not is_near
+    if is_near { continue }
+    _ = radio.send(sender, 7, edit rng)
+    on_air.push(sender)
+  }
+}
