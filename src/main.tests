@@ -52,6 +52,33 @@ test "each option reaches the simulation" with scenarios {
   })
 }
 
+test "the files, in their order, and the options' exact values are what's simulated"
+    with scenarios {
+  layout = "####\n".repeat(8)
+  (first, second) = ("a".repeat(20), "b".repeat(200))
+  settings = Settings {
+    conditions: Conditions { front_rows: 3, transmitter_loss: 0.3, range: 1.5, car_loss: 0.4 },
+    block_size: 5,
+    budget: 70,
+    announcements: 4,
+    release_gap: 90,
+    seed: 6,
+  }
+
+  parked = lot.parse(layout)
+  outcome = network.run(parked, [copy first.bytes, copy second.bytes], settings)
+  options = "--front-rows 3 --transmitter-loss 0.3 --range 1.5 --car-loss 0.4 --block-size 5"
+    + " --budget 70 --announcements 4 --release-gap 90 --seed 6"
+  format = each(report.Format.all)
+  with_tool(() => {
+    scenarios.write_file("lot", layout)
+    scenarios.write_file("first", first)
+    scenarios.write_file("second", second)
+    expect run_command("lot first second {options} --format {format.name}")
+      == CommandResult { stdout: report.render(format, parked, outcome) }
+  })
+}
+
 test "bad input is refused" with scenarios {
   with_tool(() => {
     expect run_command("nowhere v1") == refusal("\"nowhere\": no such file or folder")

@@ -71,3 +71,34 @@ test "the CSV has a line for each car" {
 
     """
 }
+
+fn outcome_of(fates: [Fate]) -> Outcome {
+  Outcome {
+    cars: fates.map(fate => CarOutcome { fate, traffic: Traffic {}, is_spent: false }),
+    transmitter: Traffic {},
+    decoding_times: [fates.filter_map(fate => fate.time()).sorted()],
+  }
+}
+
+test "the times are those by which half and nine tenths of the cars had decoded" {
+  outcome = outcome_of(List.filled_by(100, id => Fate.decoded(id + 1)))
+  expect times_section(outcome).ends_with("first 1, median 50, 90% 90, last 100\n")
+}
+
+test "every stranded car is counted, and the first five are named" {
+  named = "row 1, bay 1; row 1, bay 2; row 1, bay 3; row 1, bay 4; row 1, bay 5"
+  expect stranded_section(lot.parse("#####"), outcome_of(List.filled(5, Fate.incomplete)))
+    == "Stranded cars: 5\n  incomplete: 5 ({named})\n"
+  expect stranded_section(lot.parse("######"), outcome_of(List.filled(6, Fate.incomplete)))
+    == "Stranded cars: 6\n  incomplete: 6 ({named}; ...)\n"
+}
+
+test "the map has one mark for each bay, whatever the times" {
+  picture = map_of(lot.parse("##"), outcome_of([:decoded(1), :decoded(each(1..=120))]))
+  expect picture.lines()[0].size == 2 and picture.starts_with("0")
+}
+
+test "a lot where no car decoded has a map" {
+  expect map_of(lot.parse("#"), outcome_of([:never_told]))
+    .starts_with("?\n\n0 to 9: decoded, in steps of 1 slot ")
+}

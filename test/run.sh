@@ -24,3 +24,16 @@ expect_text 'version 2: 5000 of 5000 cars'
 "$PROGRAM" lot first --budget 3 > out
 expect_text 'most from one car: 3'
 expect_text 'incomplete: '
+
+# This is the example in README.md, which runs on the defaults.
+"$PROGRAM" "$(dirname "$0")/../examples/port.txt" large > out
+expect_text 'version 1: 640 of 664 cars; first 135, median 424, 90% 477, last 543'
+expect_text 'cars: 16536 mixtures, 4394 useless (4394 redundant, 0 unheard)'
+expect_text 'out of reach: 24 '
+
+if [ -w /dev/full ]; then
+  status=0
+  "$PROGRAM" lot first --budget 0 > /dev/full 2> out || status=$?
+  [ "$status" = 3 ] || { echo "lost output gave exit code $status"; exit 1; }
+  expect_text 'the output is incomplete'
+fi
