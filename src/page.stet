@@ -80,6 +80,7 @@ pub fn Page.of(original: [u8], block_size: ByteCount) -> Page {
 
   var page = Page.empty(original.size, block_size)
   for block in 0..page.block_count {
+    // Each block becomes the pivot of its own row, so the page ends up complete.
     invariant page.span.pivots == low_bits(block)
 
     start = block * block_size

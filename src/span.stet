@@ -179,9 +179,6 @@ proof fn pivots_show_the_pick(span: Span, pick: Pick, count: Int) {
 proof fn row_shows_its_pick(row: Recipe, at: Position, pivots: u64, pick: Pick) {
   require is_reduced(row, at, pivots)
   claim ((if has_bit(pick, at) { row } else { 0 }) & pivots) == (pick & pivots & bit(at))
-
-  prove (pick & pivots & bit(at))
-    == if has_bit(pick, at) and has_bit(pivots, at) { bit(at) } else { 0 }
 }
 
 proof fn masks_add(a: Recipe, b: Recipe, pivots: u64, pick: Pick, a_mask: u64, b_mask: u64) {
@@ -204,12 +201,7 @@ proof fn stays_reduced(row: Recipe, at: Position, pivots: u64, rest: Recipe, piv
     pivots | bit(pivot),
   )
 
-  bit_as_mask(row, pivot)
   widen_mask(row, rest, pivots, bit(pivot))
-}
-
-proof fn bit_as_mask(bits: u64, at: Position) {
-  claim (bits & bit(at)) == if has_bit(bits, at) { bit(at) } else { 0 }
 }
 
 proof fn widen_mask(row: Recipe, rest: Recipe, pivots: u64, added: u64) {

@@ -40,8 +40,6 @@ proof fn builds_after_insert(before: Span, after: Span, rest: Recipe, recipe: Re
       }
     } by {
       combined_after_insert(before, after, rest, pick, width)
-      built = combined(before.rows, pick, width)
-      prove built == recipe or built == recipe ^ rest
     }
 
     prove every pick: Pick {
