@@ -64,16 +64,41 @@ src/car.stet has the rules that a car follows, src/page.stet the coding, and src
 simulation. NOTES.md has the smaller rules.
 
 ## What's proved, and what's tested
-Proved, for every layout, update and pattern of losses:
-- Whatever a car decodes is its version's original, byte for byte. The simulation also compares the
-  bytes each time a car decodes.
-- Every mixture that a car holds or sends is made only of blocks of the version that it's labeled with.
-- A car stores a mixture of the version that it's collecting exactly when it can't build it from those
-  it holds. That storing one loses nothing it could build before is only tested.
-- No car sends more packets than its budget, and each packet is counted once in its car's total.
-- A car sends a mixture only if its record of some neighbor says that the neighbor can't build it.
-  Keeping those records up to date is only tested.
+Proved of a run, for every layout, list of updates and pattern of losses:
+- A car is reported as decoded exactly when it holds all of the last version, and what it then decodes
+  is the last update, byte for byte. It's reported as incomplete exactly when it has heard of that
+  version and holds less. Which of the other cars are never told, and which out of reach, is only tested.
+- Every mixture that a car holds or sends is made only of blocks of the update whose number it bears,
+  and whatever a car decodes along the way is that update.
+- The outcome has an entry for every car, and the last version has as many times as there are decoded cars.
+- No car sends more packets than its budget, and each packet is counted once in its car's total. A car
+  is reported at its battery limit exactly when that total is its budget.
 
-Only tested: that with battery to spare every car in reach decodes if cars lose no packets, that a run ends, that the same
-inputs give the same report, reading the layout and the options, the radio, the times, the kinds of
-useless mixtures and stranded cars, and the report's text.
+Proved of each step that a car takes:
+- It stores a mixture, from the transmitter or a neighbor, exactly when the mixture isn't of an older
+  version and it can't build it from those it holds. That includes its first mixture, and the first of
+  a newer version.
+- It can build a mixture once it has stored it, and it loses nothing that it could build before, until
+  it hears of a newer version.
+- Each packet says truly that it has decoded, or else what it holds of its first unfinished page.
+- It sends a mixture only if its record of some neighbor says that the neighbor can't build it.
+  Afterwards none of its records says so.
+- A neighbor's report of the same version replaces the record of that neighbor, and a newer version
+  clears all records. Which records change when it overhears a mixture, or hears a neighbor on an older
+  version, is only tested.
+- Until it has decoded, it sends no mixture with the last tenth of its budget.
+
+The proofs begin with the updates as lists of bytes, and end with the outcome that src/network.stet
+returns. They don't say that any car ever sends or decodes, or that a run ends without a panic.
+
+Checked at run time: each time that a car decodes, its bytes are compared with the update, though the
+proofs don't rely on that. The radio refuses a packet if the air isn't clear.
+
+Only tested:
+- With battery to spare, every car in reach decodes if cars lose no packets. With losses and one
+  version, every car that asks decodes. The limit under "Reading the report" applies otherwise.
+- The decoding times, the kinds of useless mixtures, the transmitter's count, and that each packet is
+  delivered once. These are compared with a slow, plain run (src/plain_run.tests) on generated lots.
+- When a car speaks, and which neighbor it serves first.
+- The radio, that a run ends, and that the same inputs give the same report.
+- Reading the layout, the update files and the options, and the report's text.
