@@ -214,3 +214,18 @@ test "a car doesn't answer a mixture that it has already, if that was meant for 
   expect not other.hear(one.speak(2), 2)
   expect other.talk_alone().is_empty()
 }
+
+test "a car goes on serving its version until a neighbor has some of the newer one" {
+  var holder = car_with(0, source_of(1, "a"), [1]), ahead = car_with(1, source_of(2, "x"), [1])
+  var old_asker = Car.new(2, 100, 3), new_asker = Car.new(3, 100, 3)
+  _ = old_asker.hear(holder.speak(), 0)
+  _ = new_asker.hear(ahead.speak(), 0)
+  _ = holder.hear(new_asker.speak(1), 1)
+  expect holder.decoded() == copy "a".bytes
+
+  _ = holder.hear(old_asker.speak(2), 2)
+  expect old_asker.hear(holder.speak(3), 3) and old_asker.decoded() == copy "a".bytes
+
+  expect not holder.hear(ahead.speak(32), 32)
+  expect holder.version() == 2 and holder.speak(33).need is not none
+}

@@ -111,3 +111,13 @@ test "cars that miss every announcement are never told, though they have battery
     expect run_command("{command} --announcements 40").stdout.ends_with("Stranded cars: 0\n")
   })
 }
+
+test "a request for a newer version doesn't leave cars asking for the older in vain"
+    with scenarios {
+  with_tool(() => {
+    scenarios.write_file("long", "#\n".repeat(30))
+    scenarios.write_file("update", "x".repeat(28_893))
+    summary = run_command("long update v1 --range 1 --car-loss 0.6 --seed 11").stdout
+    expect summary.contains("battery limit: 0\n")
+  })
+}
