@@ -33,6 +33,16 @@ pub type Car {
 }
   claim @sent <= @budget
 
+  // A car never gives up, whatever it hears. Other cars may be waiting for it.
+  claim every pub method {
+    if (old self).is_taking_part() { @is_taking_part() }
+  }
+
+// It has an update to hand out, or it will go on asking for one while its battery lasts.
+pub spec fn Car.is_taking_part(self) -> Bool {
+  @has_decoded() or (@download is not none and @timer.due is not none)
+}
+
 pub spec fn Packet.agrees_with(self, release: Release) -> Bool {
   @manifest.agrees_with(release)
     and if @offer is some(offer) { offer.coded.agrees_with(release) } else { true }

@@ -175,6 +175,22 @@ test "with battery to spare and one version, every car that asks decodes" (scene
   expect outcome.cars.all(each_car => each_car.fate is :decoded(_) or each_car.traffic.total() == 0)
 }
 
+type Announcements = Int where 1 <= it <= 3
+
+// In a line, each car depends on one neighbor, and few announcements are easily missed.
+test "with battery to spare, every car that asks ends with some version" (
+  seed: Int,
+  announcements: Announcements,
+  release_gap: u8,
+) {
+  var rng = random.new(seed)
+  updates = List.filled_by(3, _ => rng.bytes(1 + rng.below(20)))
+  settings = Settings { ..settings_with(loss: 0.5, seed: seed), announcements, release_gap }
+  var network = Network.new(lot.parse("#\n".repeat(12)), updates, settings)
+  while network.step() {}
+  expect network.cars.all(parked => parked.has_decoded() or parked.sent == 0)
+}
+
 test "every car decodes in a lot where each has more neighbors than it can remember" {
   settings = settings_with(loss: 0.2)
   conditions = Conditions { ..settings.conditions, range: 99.0 }
