@@ -45,14 +45,15 @@ grow with the number of cars times the update's size.
 - A mixture is **useless** if no car stored it. It's **redundant** if some car heard it, and otherwise
   **unheard**.
 - A car is **stranded** if it ends without the last version. It's **out of reach** if no chain of
-  links leads to it, **never told** if one does but it heard nothing of that version, and
-  **incomplete** if it heard of it but didn't get enough mixtures.
+  links leads to it, **never told** if one does but it never started on that version, and
+  **incomplete** if it started but didn't get enough mixtures.
 
 Links and batteries aren't always enough. A car asks for a version only after it hears a neighbor that
 has some of it, and a car that has decoded says so just `--announcements` times. A car that misses all
 of those packets stays stranded with battery to spare, and so do the cars that depend on it. It's never
-told, or incomplete if it overheard another car ask. With 30 rows of one car, a 2,000-byte update and
-`--range 1 --car-loss 0.8 --seed 8`, 28 cars are never told. With `--announcements 40`, all 30 decode.
+told, and keeps any older version. But a car with no version at all starts on one if it overhears a
+request for it, so it ends incomplete without having asked. With 30 rows of one car, a 2,000-byte update
+and `--range 1 --car-loss 0.8 --seed 8`, 28 cars are never told. With `--announcements 40`, all 30 decode.
 
 ## How it works
 An update is cut into pages of 64 blocks, and a mixture combines blocks of one page. Every packet that
@@ -66,7 +67,7 @@ simulation. NOTES.md has the smaller rules.
 ## What's proved, and what's tested
 Proved of a run, for every layout, list of updates and pattern of losses:
 - A car is reported as decoded exactly when it holds all of the last version, and what it then decodes
-  is the last update, byte for byte. It's reported as incomplete exactly when it has heard of that
+  is the last update, byte for byte. It's reported as incomplete exactly when it has started on that
   version and holds less. Which of the other cars are never told, and which out of reach, is only tested.
 - Every mixture that a car holds or sends is made only of blocks of the update whose number it bears,
   and whatever a car decodes along the way is that update.
@@ -79,7 +80,8 @@ Proved of each step that a car takes:
   version and it can't build it from those it holds. That includes its first mixture, and the first of
   a newer version.
 - It can build a mixture once it has stored it, and it loses nothing that it could build before, until
-  it hears of a newer version.
+  it starts on a newer version. It doesn't leave its version for a neighbor that has only asked for one.
+- Once it has begun to ask, it has either decoded or has another request planned, while its battery lasts.
 - Each packet says truly that it has decoded, or else what it holds of its first unfinished page.
 - It sends a mixture only if its record of some neighbor says that the neighbor can't build it.
   Afterwards none of its records says so.
@@ -95,8 +97,8 @@ Checked at run time: each time that a car decodes, its bytes are compared with t
 proofs don't rely on that. The radio refuses a packet if the air isn't clear.
 
 Only tested:
-- With battery to spare, every car in reach decodes if cars lose no packets. With losses and one
-  version, every car that asks decodes. The limit under "Reading the report" applies otherwise.
+- With battery to spare, every car in reach decodes if cars lose no packets. With losses, every
+  car that asks decodes some version. The limit under "Reading the report" applies otherwise.
 - The decoding times, the kinds of useless mixtures, the transmitter's count, and that each packet is
   delivered once. These are compared with a slow, plain run (src/plain_run.tests) on generated lots.
 - When a car speaks, and which neighbor it serves first.

@@ -56,6 +56,11 @@ pub spec fn Packet.reports_truly(self, sender: Car) -> Bool {
   need.page == download.wanted and download.pages.get(need.page)?.span == need.held
 }
 
+// It asks for the first page, and shows no sign that its sender holds anything.
+pub spec fn Packet.is_bare_request(self) -> Bool {
+  @offer is none and @need is some(need) and need.page == 0 and need.held.rank() == 0
+}
+
 pub spec fn Car.agrees_with(self, release: Release) -> Bool {
   if @download is some(download) { download.agrees_with(release) }
 }
@@ -139,7 +144,7 @@ pub fn Car.hear_mixture(edit self, coded: Coded, now: Slot) -> Bool {
     if (old self).agrees_with(release) and coded.agrees_with(release) { @agrees_with(release) }
   }
 
-  @hear_of(coded.manifest)
+  @hear_of(coded.manifest, now)
   edit download = @download else panic("a car that has heard of an update has a download")
   wanted = download.wanted
   if not download.store(coded) { return false }
@@ -156,7 +161,15 @@ pub fn Car.hear_mixture(edit self, coded: Coded, now: Slot) -> Bool {
 pub fn Car.hear(edit self, packet: Packet, now: Slot) -> Bool {
   claim result == (packet.offer is some(offer) and (old self).is_missing(offer.coded))
   claim if result and packet.offer is some(offer) { @can_build(offer.coded) }
-  claim @follows(old self, packet.manifest, result)
+
+  // It keeps its version if the sender is only asking for a newer one.
+  claim if (old self).version() is some(version)
+      and version < packet.manifest.version
+      and packet.is_bare_request() {
+    identical(self, old self)
+  } else {
+    @follows(old self, packet.manifest, result)
+  }
 
   // The sender's report of this version becomes the car's record of it.
   claim if @download?.manifest == packet.manifest and packet.offer?.target != packet.sender {
@@ -173,7 +186,8 @@ pub fn Car.hear(edit self, packet: Packet, now: Slot) -> Bool {
     if (old self).agrees_with(release) and packet.agrees_with(release) { @agrees_with(release) }
   }
 
-  @hear_of(packet.manifest)
+  if @is_behind(packet.manifest) and not packet.has_something() { return false }
+  @hear_of(packet.manifest, now)
   if @download?.manifest != packet.manifest {
     // The sender is on an older version, so it lacks all of this one.
     @neighbors.note(packet.sender, Need { page: 0, held: Span.new() })
@@ -196,13 +210,18 @@ pub fn Car.hear(edit self, packet: Packet, now: Slot) -> Bool {
   false
 }
 
-fn Packet.has_something(self) -> Bool {
-  need = @need else return true
-  need.page > 0 or need.held.rank() > 0
+fn Car.is_behind(self, manifest: Manifest) -> Bool {
+  @version() is some(version) and version < manifest.version
 }
 
-// Drops everything about an older version. What has been spent on it stays spent.
-fn Car.hear_of(edit self, manifest: Manifest) {
+fn Packet.has_something(self) -> Bool {
+  need = @need else return true
+  @offer is not none or need.page > 0 or need.held.rank() > 0
+}
+
+// Drops everything about an older version, and asks for the newer in its place. What has been spent
+// stays spent.
+fn Car.hear_of(edit self, manifest: Manifest, now: Slot) {
   claim @follows(old self, manifest, false)
   claim every coded: Coded {
     if coded.manifest == manifest { @is_missing(coded) == (old self).is_missing(coded) }
@@ -214,9 +233,10 @@ fn Car.hear_of(edit self, manifest: Manifest) {
   }
 
   if @version() is some(version) and version >= manifest.version { return }
+  @timer = Timer.stopped()
+  if @download is not none { @timer.hurry(now) }
   @download = Download.empty(manifest)
   @neighbors = Neighbors.new()
-  @timer = Timer.stopped()
   @announced = 0
 }
 
@@ -227,6 +247,8 @@ fn Car.may_relay(self) -> Bool {
 
 // When it next wants the channel, if it hears nothing more. That may have passed already.
 pub fn Car.next_turn(self) -> Slot? {
+  claim if @is_taking_part() and not @has_decoded() and @sent < @budget { result is not none }
+
   if @sent == @budget { none } else if @has_news and @may_relay() { 0 } else { @timer.due }
 }
 

@@ -229,3 +229,10 @@ test "a car goes on serving its version until a neighbor has some of the newer o
   expect not holder.hear(ahead.speak(32), 32)
   expect holder.version() == 2 and holder.speak(33).need is not none
 }
+
+test "a car that drops its version for a later page of a newer one asks for the first at once" {
+  var car = car_with(0, source_of(1, "a"), [1])
+  _ = car.talk_alone()
+  expect car.hear_mixture(source_of(2, "x".repeat(65)).mix(1, 1), 1000)
+  expect car.speak(1000).need == Need { page: 0, held: Span.new() }
+}

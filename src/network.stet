@@ -107,7 +107,7 @@ pub fn run(lot: Lot, updates: [List<u8>], settings: Settings) -> Outcome {
   }
 
   // A car is reported as decoded exactly when it holds all of the last version, and as incomplete
-  // exactly when it has heard of that version and holds less.
+  // exactly when it has started on that version and holds less.
   claim every id, each_car in result.cars {
     if result.downloads[id] is some(held) and held.manifest.version == updates.size {
       if held.is_complete() { each_car.fate is :decoded(_) } else { each_car.fate is :incomplete }
