@@ -13,9 +13,20 @@ seq 1 6000 > large
 seq 1 1000 > first
 seq 2 1001 > second
 
+started=$(date +%s)
 "$PROGRAM" lot large > out
+seconds=$(($(date +%s) - started))
 expect_text 'version 1: 5000 of 5000 cars'
 expect_text 'Stranded cars: 0'
+
+# The one car in front runs flat, and 70 cars that hold the same mixtures go on asking each other.
+# That's a fifth as many packets as above, so it's stopped if it takes much longer.
+{ echo '#'; for _ in $(seq 7); do echo '##########'; done; } > stalled
+(
+  ulimit -t $((seconds + 3))
+  "$PROGRAM" stalled first --block-size 1 --front-rows 1 --range 99 --car-loss 0 > out
+) || { echo "a stalled lot failed, or took longer than 5,000 cars did"; exit 1; }
+expect_text 'incomplete: 70 '
 
 # The second version sets out while the first is still on its way.
 "$PROGRAM" lot first second --release-gap 100 > out
