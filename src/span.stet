@@ -45,6 +45,15 @@ pub spec fn Span.extends(self, before: Span, added: Recipe) -> Bool {
   }
 }
 
+// How many rows of `held`, from `start` on, aren't rows of `other` too.
+pub spec fn unshared_rows(held: Span, other: Span, start: Int) -> Int {
+  claim result >= 0
+
+  if start < 0 or start >= width { return 0 }
+  is_shared = held.rows[start] == 0 or held.rows[start] == other.rows[start]
+  unshared_rows(held, other, start + 1) + if is_shared { 0 } else { 1 }
+}
+
 pub fn Span.new() -> Span {
   claim result.pivots == 0
 
@@ -94,6 +103,10 @@ pub fn Span.lacks(self, recipe: Recipe) -> Bool {
 // do. If it won't, then it's enough to switch one row that `other` lacks.
 pub fn Span.pick_beyond(self, other: Span, drawn: Pick) -> Pick? {
   claim if result is some(pick) { not other.can_build(combined(@rows, pick, width)) }
+
+  // A car asks this about every neighbor whenever it hears one. So a row costs a pass over the
+  // span only if the neighbor doesn't have that very row.
+  claim Span.combine.calls.size <= 2 + 2 * unshared_rows(self, other, 0)
 
   if other.lacks(@combine(drawn)) { return drawn }
   for at in 0..width {
