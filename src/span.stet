@@ -103,15 +103,33 @@ pub fn Span.lacks(self, recipe: Recipe) -> Bool {
 // do. If it won't, then it's enough to switch one row that `other` lacks.
 pub fn Span.pick_beyond(self, other: Span, drawn: Pick) -> Pick? {
   claim if result is some(pick) { not other.can_build(combined(@rows, pick, width)) }
+  claim if result is none {
+    every pick: Pick { other.can_build(combined(@rows, pick, width)) }
+  }
 
   // A car asks this about every neighbor whenever it hears one. So a row costs a pass over the
   // span only if the neighbor doesn't have that very row.
   claim Span.combine.calls.size <= 2 + 2 * unshared_rows(self, other, 0)
 
-  if other.lacks(@combine(drawn)) { return drawn }
   for at in 0..width {
-    pick = drawn ^ bit(at)
-    if has_bit(@pivots, at) and other.lacks(@combine(pick)) { return pick }
+    invariant every done in 0..at { other.can_build(@rows[done]) }
+    invariant Span.combine.calls.size + unshared_rows(self, other, at)
+      <= unshared_rows(self, other, 0)
+
+    // Neighbors often hold the same rows, and that's much quicker to see than what they can build.
+    row = @rows[at]
+    if row == 0 or row == other.rows[at] or not other.lacks(row) {
+      proof one_row_is_picked(other.rows, at, width)
+      proof nothing_is_picked(other.rows, width)
+      continue
+    }
+
+    proof switching_a_row_leads_beyond(self, other, drawn, at)
+    return if other.lacks(@combine(drawn)) { drawn } else { drawn ^ bit(at) }
+  }
+
+  prove every pick: Pick { other.can_build(combined(@rows, pick, width)) } by {
+    builds_every_combination(other, @rows, pick, width)
   }
 
   none

@@ -1,4 +1,5 @@
-// Why inserting a recipe's remainder adds that recipe to a span, and loses nothing.
+// Why inserting a recipe's remainder adds that recipe to a span, and loses nothing, and why one
+// span's rows show whether it goes beyond another.
 part of span
 
 spec fn differs_by_at_most(a: Recipe, b: Recipe, rest: Recipe) -> Bool { a == b or a == b ^ rest }
@@ -138,4 +139,37 @@ pub proof fn empty_builds_nothing(held: Span, recipe: Recipe) {
   only_pivots_matter(held, recipe, 0, width)
   nothing_is_picked(held.rows, width)
   prove held.remainder(recipe) == recipe
+}
+
+proof fn switching_a_row_leads_beyond(held: Span, other: Span, pick: Pick, at: Position) {
+  require not other.can_build(held.rows[at])
+  claim not other.can_build(combined(held.rows, pick, width))
+    or not other.can_build(combined(held.rows, pick ^ bit(at), width))
+
+  built = combined(held.rows, pick, width)
+  combining_is_linear(held.rows, pick, bit(at), width)
+  one_row_is_picked(held.rows, at, width)
+  sum_is_built(other, built, built ^ held.rows[at])
+  prove built ^ (built ^ held.rows[at]) == held.rows[at]
+}
+
+proof fn builds_every_combination(held: Span, rows: [Recipe; width], pick: Pick, count: Int) {
+  require 0 <= count <= width, every at in 0..width { held.can_build(rows[at]) }
+  claim held.can_build(combined(rows, pick, count))
+
+  nothing_is_picked(held.rows, width)
+  if count > 0 {
+    builds_every_combination(held, rows, pick, count - 1)
+    sum_is_built(held, combined(rows, pick, count - 1), rows[count - 1])
+  }
+}
+
+proof fn sum_is_built(held: Span, a: Recipe, b: Recipe) {
+  claim if held.can_build(a) and held.can_build(b) { held.can_build(a ^ b) }
+
+  prove every pick: Pick {
+    if combined(held.rows, pick, width) == b and held.can_build(a) { held.can_build(a ^ b) }
+  } by {
+    combination_changes_nothing(held, a, pick)
+  }
 }
