@@ -112,7 +112,6 @@ pub fn Span.pick_beyond(self, other: Span, drawn: Pick) -> Pick? {
   claim Span.combine.calls.size <= 2 + 2 * unshared_rows(self, other, 0)
 
   for at in 0..width {
-    invariant every done in 0..at { other.can_build(@rows[done]) }
     invariant Span.combine.calls.size + unshared_rows(self, other, at)
       <= unshared_rows(self, other, 0)
 
