@@ -79,6 +79,19 @@ test "the files, in their order, and the options' exact values are what's simula
   })
 }
 
+test "an option that's left out has its documented default" with scenarios {
+  defaults = "--front-rows 2 --range 2.5 --transmitter-loss 0.1 --car-loss 0.2 --budget 500"
+    + " --block-size 256 --announcements 8 --release-gap 1000 --seed 1 --format summary"
+  with_tool(() => {
+    // The first version is still on the air when the second is released, which outlasts a battery.
+    scenarios.write_file("gate", "#\n#\n\n#\n")
+    scenarios.write_file("large", "x".repeat(300_000))
+    result = run_command("gate large large")
+    expect result.stdout.contains("most from one car: 500\n")
+    expect result == run_command("gate large large {defaults}")
+  })
+}
+
 test "bad input is refused" with scenarios {
   with_tool(() => {
     expect run_command("nowhere v1") == refusal("\"nowhere\": no such file or folder")
