@@ -268,7 +268,7 @@ pub fn Car.take_turn(edit self, now: Slot, edit rng: Rng) -> Packet? {
   // Until it has decoded, it relays nothing with the last tenth of its budget.
   claim if result?.offer is not none and not @has_decoded() { @budget - @sent >= @budget / 10 }
 
-  claim if result is some(packet) { packet.reports_truly(self) }
+  claim if result is some(packet) { packet.reports_truly(self) and @is_taking_part() }
   claim @download == old @download
   claim every release: Release {
     if (old self).agrees_with(release) and result is some(packet) { packet.agrees_with(release) }
