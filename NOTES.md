@@ -1,10 +1,14 @@
 # Notes
 
 ## Open questions about the spec
+- Should a car that has decoded go on saying so? Here it stops after `--announcements` packets, to save
+  its battery, so a neighbor that misses them all is stranded with battery to spare. The alternative is
+  to repeat it now and then until the budget is spent, which leaves nothing for the next version.
 - Does a report cost battery, as a mixture does? Here it does: every packet that a car sends counts
   against its budget, which is the stricter reading.
 - Is the budget for each version, or for the whole stay in the lot? Here it's for the whole stay, so
-  a car that spent it on one version can't pass on the next.
+  a car that spent it on one version can't pass on the next. A car that gets no answer spends all of it
+  on asking, so one update that's too large for the budget can strand most of a lot for good.
 - Should a car finish an old version once it hears of a newer one? Here it drops the old one as soon as
   it hears the transmitter, or a neighbor, that has some of the newer.
 

@@ -38,7 +38,8 @@ or a space is an empty bay. Each file after it is one version of the update, old
 
 It exits with 0 even if cars are stranded, with 2 for bad input, and with 3 if output was lost.
 5,000 cars and a 32 KB update take about 5 seconds and 250 MB. Every car holds real bytes, so both
-grow with the number of cars times the update's size.
+grow with the number of cars times the update's size. A longer `--range` or a smaller `--block-size`
+raises both too: if those 5,000 cars all hear each other, it's about 20 seconds and 800 MB.
 
 ## Reading the report
 - A **slot** is the time that one packet takes. Times are for the cars that decoded.
@@ -81,14 +82,13 @@ Proved of each step that a car takes:
   a newer version.
 - It can build a mixture once it has stored it, and it loses nothing that it could build before, until
   it starts on a newer version. It doesn't leave its version for a neighbor that has only asked for one.
-- Once it has begun to ask, it has either decoded or has another request planned, while its battery lasts.
+- Once it has asked, it always has another request planned, until it decodes or its budget is spent.
 - Each packet says truly that it has decoded, or else what it holds of its first unfinished page.
 - It sends a mixture only if its record of some neighbor says that the neighbor can't build it.
   Afterwards none of its records says so.
 - A neighbor's report of the same version replaces the record of that neighbor, and a newer version
-  clears all records. Which records change when it overhears a mixture, or hears a neighbor on an older
-  version, is only tested.
-- Until it has decoded, it sends no mixture with the last tenth of its budget.
+  clears all records. That the records are right in between is only tested.
+- Until it has decoded, it sends no mixture with the last tenth of its budget, rounded down.
 
 The proofs begin with the updates as lists of bytes, and end with the outcome that src/network.stet
 returns. They don't say that any car ever sends or decodes, or that a run ends without a panic.
