@@ -1,5 +1,6 @@
 // Where the cars are parked, and which can hear each other.
 import ./neighbors { CarId }
+import ./timer { Slot }
 
 // A distance, in bays. One row is as far from the next as one bay is from the next.
 pub type Range = F64 where it >= 0.0, "can't be negative"
@@ -7,10 +8,22 @@ pub type Range = F64 where it >= 0.0, "can't be negative"
 // Both count from 0. Row 0 is the nearest to the transmitter.
 pub data Spot { row: Size, bay: Size }
 
-// Cars are numbered in reading order. Rows may differ in length.
-pub type Lot { pub readonly rows: List<List<CarId?>>, pub readonly spots: List<Spot> }
+// A car that the layout draws never arrives.
+pub data Stay { arrived: Slot? = none, left: Slot? = none }
+
+// The layout's cars are numbered in reading order, and the rest as they arrive. A car that has left
+// keeps its number.
+pub type Lot {
+  pub readonly rows: List<List<CarId?>>,  // They may differ in length.
+  pub readonly spots: List<Spot>,         // Each car's last bay.
+  pub readonly stays: List<Stay>,
+}
+
+pub type Action = arrive(Spot) | leave(Spot) | move(from: Spot, to: Spot)
+pub data Move { slot: Slot, action: Action }
 
 pub type LayoutError = unknown_mark(Spot) | no_cars
+pub type BayError = not_drawn(Spot) | empty(Spot) | occupied(Spot)
 
 // People count rows and bays from 1, as an editor does lines and columns.
 pub Spot is Shown {
@@ -22,6 +35,16 @@ pub LayoutError is Shown {
     match self {
       :unknown_mark(spot) => "{spot}: expected # for a car, or . or a space for an empty bay"
       :no_cars => "the lot has no cars"
+    }
+  }
+}
+
+pub BayError is Shown {
+  fn text(self) -> LogLine {
+    match self {
+      :not_drawn(spot) => "the layout doesn't draw {spot}"
+      :empty(spot) => "{spot} is empty"
+      :occupied(spot) => "{spot} is occupied"
     }
   }
 }
@@ -46,7 +69,50 @@ pub fn parse(layout: Str) -> Lot {
   }
 
   if spots.is_empty() { fail LayoutError.no_cars }
-  Lot { rows, spots }
+  Lot { rows, spots, stays: List.filled(spots.size, Stay {}) }
+}
+
+pub fn Lot.is_parked(self, id: CarId) -> Bool { @stays.get(id) is some(stay) and stay.left is none }
+
+// Makes a move, and returns the car that it's about.
+pub fn Lot.apply(edit self, move: Move) -> CarId {
+  match move.action {
+    :arrive(to) => {
+      @check_free(to)
+      id = @spots.size
+      @rows[to.row][to.bay] = id
+      @spots.push(to)
+      @stays.push(Stay { arrived: move.slot })
+      id
+    }
+    :leave(from) => {
+      id = @occupant(from) else fail BayError.empty(from)
+      @rows[from.row][from.bay] = none
+      @stays[id].left = move.slot
+      id
+    }
+    :move(from, to) => {
+      id = @occupant(from) else fail BayError.empty(from)
+      @check_free(to)
+      @rows[from.row][from.bay] = none
+      @rows[to.row][to.bay] = id
+      @spots[id] = to
+      id
+    }
+  }
+}
+
+fn Lot.is_drawn(self, spot: Spot) -> Bool {
+  spot.row < @rows.size and spot.bay < @rows[spot.row].size
+}
+
+fn Lot.occupant(self, spot: Spot) -> CarId? {
+  if not @is_drawn(spot) { fail BayError.not_drawn(spot) }
+  @rows[spot.row][spot.bay]
+}
+
+fn Lot.check_free(self, spot: Spot) {
+  if @occupant(spot) is not none { fail BayError.occupied(spot) }
 }
 
 // The other cars that are no further away than `range`, in a straight line.
@@ -66,5 +132,10 @@ pub fn Lot.within(self, range: Range, id: CarId) -> List<CarId> {
 }
 
 pub fn Lot.in_front(self, row_count: Size) -> List<CarId> {
-  List.filled_by(@spots.count(spot => spot.row < row_count), id => id)
+  var found = List<CarId>()
+  for id, spot in @spots {
+    if spot.row < row_count and @is_parked(id) { found.push(id) }
+  }
+
+  found
 }

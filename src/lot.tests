@@ -35,3 +35,33 @@ test "the cars in range are those that measuring every pair finds" (
     expect lot.within(F64(tenths) / 10.0, id) == expected
   }
 }
+
+fn at(row: Size, bay: Size) -> Spot { Spot { row, bay } }
+
+test "a car keeps its number and its last bay, and an arrival gets the next number" {
+  var lot = parse("##\n. ")
+  expect lot.apply(Move { slot: 3, action: :move(at(0, 0), at(1, 1)) }) == 0
+  expect lot.apply(Move { slot: 4, action: :leave(at(0, 1)) }) == 1
+  expect lot.apply(Move { slot: 5, action: :arrive(at(0, 1)) }) == 2
+  expect lot.rows == [[none, 2], [none, 0]]
+  expect lot.spots == [at(1, 1), at(0, 1), at(0, 1)]
+  expect lot.stays == [Stay {}, Stay { left: 4 }, Stay { arrived: 5 }]
+  expect lot.in_front(1) == [2] and lot.within(9.0, 0) == [2]
+}
+
+test "a move that can't be made is refused, and changes nothing" {
+  (action, problem): (Action, BayError) = each(
+    (:arrive(at(0, 0)), :occupied(at(0, 0))),
+    (:arrive(at(1, 0)), :not_drawn(at(1, 0))),
+    (:leave(at(0, 2)), :empty(at(0, 2))),
+    (:leave(at(3, 0)), :not_drawn(at(3, 0))),
+    (:move(at(0, 2), at(2, 0)), :empty(at(0, 2))),
+    (:move(at(0, 0), at(0, 0)), :occupied(at(0, 0))),
+    (:move(at(0, 0), at(0, 1)), :occupied(at(0, 1))),
+    (:move(at(0, 0), at(2, 1)), :not_drawn(at(2, 1))),
+  )
+
+  var lot = parse("##.\n\n.")
+  expect lot.apply(Move { slot: 0, action }) fails problem
+  expect lot == parse("##.\n\n.")
+}
