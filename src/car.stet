@@ -11,10 +11,11 @@ const reserve_share = 10
 // A mixture, and the neighbor that it was chosen for. Any car that hears it may keep it.
 pub data Offer { target: CarId, coded: Coded }
 
-// Every packet reports what its sender has. `need` is none once the sender has decoded.
+// Every packet reports what its sender has. `need` is none once the sender has decoded. A sender
+// that has no version has no manifest either.
 pub type Packet {
   pub readonly sender: CarId,
-  pub readonly manifest: Manifest,
+  pub readonly manifest: Manifest?,
   pub readonly need: Need?,
   pub readonly offer: Offer?,
 }
@@ -29,7 +30,8 @@ pub type Car {
   timer: Timer,
   announcements: Size,  // How many packets should say that it has decoded, in case some are lost.
   announced: Size,
-  has_news: Bool,  // It has heard something since it last found nothing to offer.
+  has_news: Bool,   // It has heard something since it last found nothing to offer.
+  has_moved: Bool,  // It has arrived or been moved, and wasn't just there from the start.
 }
   claim @sent <= @budget
 
@@ -44,14 +46,15 @@ pub spec fn Car.is_taking_part(self) -> Bool {
 }
 
 pub spec fn Packet.agrees_with(self, release: Release) -> Bool {
-  @manifest.agrees_with(release)
+  (if @manifest is some(manifest) { manifest.agrees_with(release) } else { true })
     and if @offer is some(offer) { offer.coded.agrees_with(release) } else { true }
 }
 
-// It says that its sender has decoded, or else just what it holds of the page that it wants.
+// It says that its sender has no version, or has decoded, or else just what it holds of the page
+// that it wants.
 pub spec fn Packet.reports_truly(self, sender: Car) -> Bool {
-  download = sender.download else return false
-  if @sender != sender.id or @manifest != download.manifest { return false }
+  if @sender != sender.id or @manifest != sender.download?.manifest { return false }
+  download = sender.download else return @need is none and @offer is none
   need = @need else return download.is_complete()
   need.page == download.wanted and download.pages.get(need.page)?.span == need.held
 }
@@ -108,7 +111,20 @@ pub fn Car.new(id: CarId, budget: Size, announcements: Size) -> Car {
     announcements,
     announced: 0,
     has_news: false,
+    has_moved: false,
   }
+}
+
+// The car has just arrived or been moved, so its neighbors are new, and have yet to hear from it.
+pub fn Car.settle_in(edit self, now: Slot) {
+  claim @download == old @download and @sent == old @sent and @budget == old @budget
+  claim @neighbors.needs.size == 0 and @timer.is_due(now)
+
+  @has_moved = true
+  @neighbors = Neighbors.new()
+  @announced = 0
+  @timer = Timer.stopped()
+  @timer.hurry(now)
 }
 
 // The newest version that it has heard of.
@@ -162,17 +178,30 @@ pub fn Car.hear(edit self, packet: Packet, now: Slot) -> Bool {
   claim result == (packet.offer is some(offer) and (old self).is_missing(offer.coded))
   claim if result and packet.offer is some(offer) { @can_build(offer.coded) }
 
-  // It keeps its version if the sender is only asking for a newer one.
-  claim if (old self).version() is some(version)
-      and version < packet.manifest.version
-      and packet.is_bare_request() {
-    identical(self, old self)
-  } else {
-    @follows(old self, packet.manifest, result)
+  // It keeps its version if the sender is only asking for a newer one. A car that has moved keeps
+  // its lack of one in the same way.
+  claim if packet.manifest is some(heard) {
+    if packet.is_bare_request()
+        and if (old self).version() is some(version) {
+          version < heard.version
+        } else {
+          old @has_moved
+        } {
+      identical(self, old self)
+    } else {
+      @follows(old self, heard, result)
+    }
+  }
+
+  // A sender with no version changes nothing that it holds, and is ignored if it has none itself.
+  claim if packet.manifest is none {
+    @download == old @download and (@download is not none or identical(self, old self))
   }
 
   // The sender's report of this version becomes the car's record of it.
-  claim if @download?.manifest == packet.manifest and packet.offer?.target != packet.sender {
+  claim if @download is some(held)
+      and held.manifest == packet.manifest
+      and packet.offer?.target != packet.sender {
     @neighbors.needs.get(packet.sender) == packet.need
   }
 
@@ -186,10 +215,14 @@ pub fn Car.hear(edit self, packet: Packet, now: Slot) -> Bool {
     if (old self).agrees_with(release) and packet.agrees_with(release) { @agrees_with(release) }
   }
 
-  if @is_behind(packet.manifest) and not packet.has_something() { return false }
-  @hear_of(packet.manifest, now)
+  if packet.manifest is some(manifest) {
+    if @is_behind(manifest) and not packet.has_something() { return false }
+    @hear_of(manifest, now)
+  }
+
+  if @download is none { return false }
   if @download?.manifest != packet.manifest {
-    // The sender is on an older version, so it lacks all of this one.
+    // The sender is on an older version or has none, so it lacks all of this one.
     @neighbors.note(packet.sender, Need { page: 0, held: Span.new() })
     @has_news = true
     return false
@@ -210,8 +243,9 @@ pub fn Car.hear(edit self, packet: Packet, now: Slot) -> Bool {
   false
 }
 
+// A car that has moved and has no version acts as if it had decoded one that's older than any.
 fn Car.is_behind(self, manifest: Manifest) -> Bool {
-  @version() is some(version) and version < manifest.version
+  if @version() is some(version) { version < manifest.version } else { @has_moved }
 }
 
 fn Packet.has_something(self) -> Bool {
@@ -234,7 +268,7 @@ fn Car.hear_of(edit self, manifest: Manifest, now: Slot) {
 
   if @version() is some(version) and version >= manifest.version { return }
   @timer = Timer.stopped()
-  if @download is not none { @timer.hurry(now) }
+  if @is_behind(manifest) { @timer.hurry(now) }
   @download = Download.empty(manifest)
   @neighbors = Neighbors.new()
   @announced = 0
@@ -268,16 +302,18 @@ pub fn Car.take_turn(edit self, now: Slot, edit rng: Rng) -> Packet? {
   // Until it has decoded, it relays nothing with the last tenth of its budget.
   claim if result?.offer is not none and not @has_decoded() { @budget - @sent >= @budget / 10 }
 
-  claim if result is some(packet) { packet.reports_truly(self) and @is_taking_part() }
+  claim if result is some(packet) { packet.reports_truly(self) }
+  claim if result is not none and @download is not none { @is_taking_part() }
   claim @download == old @download
   claim every release: Release {
     if (old self).agrees_with(release) and result is some(packet) { packet.agrees_with(release) }
   }
 
   if @sent == @budget { return none }
-  download = try @download
   var offer: Offer? = none
-  if @may_relay() and @neighbors.choose(download, edit rng) is some(choice) {
+  if @download is some(download)
+      and @may_relay()
+      and @neighbors.choose(download, edit rng) is some(choice) {
     coded = download.mix(choice.page, choice.pick)
     @neighbors.assume_heard(coded.page, coded.mixture.recipe)
     @timer.restart(now)
@@ -289,13 +325,13 @@ pub fn Car.take_turn(edit self, now: Slot, edit rng: Rng) -> Packet? {
   }
 
   var need: Need? = none
-  if download.is_complete() {
+  if @download is some(download) and not download.is_complete() {
+    need = Need { page: download.wanted, held: download.progress() }
+  } else {
     @announced += 1
     if @announced >= @announcements { @timer = Timer.stopped() }
-  } else {
-    need = Need { page: download.wanted, held: download.progress() }
   }
 
   @sent += 1
-  Packet { sender: @id, manifest: download.manifest, need, offer }
+  Packet { sender: @id, manifest: @download?.manifest, need, offer }
 }

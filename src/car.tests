@@ -236,3 +236,82 @@ test "a car that drops its version for a later page of a newer one asks for the 
   expect car.hear_mixture(source_of(2, "x".repeat(65)).mix(1, 1), 1000)
   expect car.speak(1000).need == Need { page: 0, held: Span.new() }
 }
+
+fn newcomer(id: CarId, now: Slot = 0, budget: Size = 100) -> Car {
+  var car = Car.new(id, budget, 3)
+  car.settle_in(now)
+  car
+}
+
+test "a car that has decoded makes its announcements afresh when it's moved" {
+  var car = car_with(0, source_of(1, "a"), [1])
+  for now in [0, 32, 96].first_items(each(0..=3)) { _ = car.speak(now) }
+  car.settle_in(100)
+  expect car.talk_alone() == [100, 132, 196]
+}
+
+test "a car that's moved partway through asks at once, and its gaps begin again" {
+  var car = car_with(0, source_of(1, "ab"), [1], budget: 7)
+  for now in [0, 32, 96] { _ = car.speak(now) }
+  car.settle_in(100)
+  expect car.talk_alone() == [100, 132, 196, 324]
+}
+
+test "a car that had only overheard a request asks once it's moved" {
+  var full = car_with(0, source_of(1, "a"), [1]), asker = Car.new(1, 100, 3)
+  var far = Car.new(2, 100, 3)
+  _ = asker.hear(full.speak(), 0)
+  _ = far.hear(asker.speak(1), 1)
+  far.settle_in(50)
+  expect far.speak(50).need == Need { page: 0, held: Span.new() }
+  expect far.talk_alone().size == 99
+}
+
+test "a car that's moved forgets a neighbor that had asked" {
+  source = source_of(1, "ab")
+  var giver = car_with(0, source, [1, 2]), taker = car_with(1, source, [2])
+  _ = giver.hear(taker.speak(), 0)
+  giver.settle_in(1)
+  expect giver.speak(1).offer is none
+}
+
+test "a car with no version announces that after each move, while its battery lasts" {
+  var car = newcomer(0, now: 10, budget: 5)
+  expect car.talk_alone() == [10, 42, 106]
+  car.settle_in(500)
+  expect car.talk_alone() == [500, 532]
+  car.settle_in(900)
+  expect car.talk_alone().is_empty()
+}
+
+test "a neighbor sends what it has to a car that announces no version" {
+  var car = newcomer(0), neighbor = car_with(1, source_of(1, each("a", "ab")), [1])
+  expect not neighbor.hear(car.speak(), 0)
+  expect car.hear(neighbor.speak(1), 1)
+}
+
+test "a neighbor with no version ignores a car that announces none" {
+  var car = newcomer(0), neighbor = each(Car.new(1, 100, 3), newcomer(1))
+  before = copy neighbor
+  expect not neighbor.hear(car.speak(), 0)
+  expect neighbor == before
+}
+
+test "a newcomer ignores a mere request, and asks at once when a neighbor has something" {
+  var full = car_with(0, source_of(1, "a"), [1]), asker = Car.new(1, 100, 3)
+  var car = newcomer(2, budget: 6)
+  _ = car.talk_alone()
+  _ = asker.hear(full.speak(), 0)
+  _ = car.hear(asker.speak(200), 200)
+  expect car.version() is none and car.next_turn() is none
+
+  _ = car.hear(full.speak(300), 300)
+  expect car.talk_alone() == [300, 332, 396]
+}
+
+test "a newcomer that first hears a later page asks for the first at once" {
+  var car = newcomer(0)
+  _ = car.talk_alone()
+  expect car.hear_mixture(source_of(1, "x".repeat(65)).mix(1, 1), 1000)
+  expect car.speak(1000).need == Need { page: 0, held: Span.new() }
+}
