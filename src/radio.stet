@@ -1,6 +1,7 @@
 // The simulated air: who hears whom, who may send, and what gets lost.
 import random { Rng }
-import ./lot { Lot, Range }
+import ./links { Links }
+import ./lot { Lot, Move, Range }
 import ./neighbors { CarId }
 import ./timer { Slot }
 
@@ -11,24 +12,60 @@ pub data Conditions { front_rows: Size, transmitter_loss: Loss, range: Range, ca
 
 pub type Radio {
   conditions: Conditions,
+  pub readonly lot: Lot,
   pub readonly front: List<CarId>,  // The cars that can hear the transmitter.
-  links: List<List<CarId>>,
+  links: List<Links>,
   last_busy: List<Slot?>,  // When each car last had a packet on the air around it.
 }
 
 pub fn Radio.new(lot: Lot, conditions: Conditions) -> Radio {
   Radio {
     conditions,
-    front: if conditions.transmitter_loss < 1.0 { lot.in_front(conditions.front_rows) } else { [] },
-    links: List.filled_by(lot.spots.size, id => lot.within(conditions.range, id)),
+    lot,
+    front: front_of(lot, conditions),
+    links: List.filled_by(lot.spots.size, id => links_of(lot, conditions.range, id)),
     last_busy: List.filled_by(lot.spots.size, _ => none),
+  }
+}
+
+fn front_of(lot: Lot, conditions: Conditions) -> List<CarId> {
+  if conditions.transmitter_loss < 1.0 { lot.in_front(conditions.front_rows) } else { [] }
+}
+
+fn links_of(lot: Lot, range: Range, id: CarId) -> Links {
+  Links.of(if lot.is_parked(id) { lot.within(range, id) } else { [] })
+}
+
+// Makes a move that the lot allows, and returns the car that it's about. Only the links that
+// change are touched, since a move would otherwise cost as much as laying out the whole lot.
+pub fn Radio.apply(edit self, move: Move) -> CarId {
+  id = @lot.apply(move) catch e { panic("a move wasn't checked: {e}") }
+  if move.action is :arrive(_) {
+    @links.push(Links.of([]))
+    @last_busy.push(none)
+  }
+
+  @front = front_of(@lot, @conditions)
+  relink(edit @links, id, links_of(@lot, @conditions.range, id))
+  id
+}
+
+// Gives one car new links, and mends the other end of each that it loses or gains.
+fn relink(edit links: List<Links>, id: CarId, after: Links) {
+  before = replace(edit links[id], after)
+  for other in before.cars {
+    if not after.has(other) { links[other].remove(id) }
+  }
+
+  for other in after.cars {
+    if not before.has(other) { links[other].add(id) }
   }
 }
 
 // A car may send only if neither it nor any car in its range is sending or receiving in this slot.
 // So packets never collide, and a mixture goes at most one hop in a slot.
 pub fn Radio.is_clear(self, sender: CarId, now: Slot) -> Bool {
-  @last_busy[sender] != now and @links[sender].all(id => @last_busy[id] != now)
+  @last_busy[sender] != now and @links[sender].cars.all(id => @last_busy[id] != now)
 }
 
 // Takes up the air around a car for this slot, and returns the cars that get its packet.
@@ -36,8 +73,8 @@ pub fn Radio.send(edit self, sender: CarId, now: Slot, edit rng: Rng) -> List<Ca
   require @is_clear(sender, now)
 
   @last_busy[sender] = now
-  for id in @links[sender] { @last_busy[id] = now }
-  survivors(@links[sender], @conditions.car_loss, edit rng)
+  for id in @links[sender].cars { @last_busy[id] = now }
+  survivors(@links[sender].cars, @conditions.car_loss, edit rng)
 }
 
 // The cars that get one packet from the transmitter.
@@ -61,7 +98,7 @@ pub fn Radio.reachable(self) -> List<Bool> {
     if is_reached[id] { continue }
     is_reached[id] = true
     if @conditions.car_loss < 1.0 {
-      pending.extend(@links[id].filter(next => not is_reached[next]))
+      pending.extend(@links[id].cars.filter(next => not is_reached[next]))
     }
   }
 

@@ -1,4 +1,5 @@
 import ./lot
+import ./random_moves { random_moves }
 
 fn radio_of(layout: Str, transmitter_loss: Loss = 0.0, car_loss: Loss = 0.0) -> Radio {
   Radio.new(lot.parse(layout), Conditions { front_rows: 1, transmitter_loss, range: 1.0, car_loss })
@@ -65,5 +66,30 @@ test "a car may send exactly when it's more than two hops from every other sende
     if is_near { continue }
     _ = radio.send(sender, 7, edit rng)
     on_air.push(sender)
+  }
+}
+
+type Tenths = Int where 0 <= it <= 60
+
+test "after any moves, a packet reaches just the cars that now stand in range" (
+  seed: Int,
+  tenths: Tenths,
+) {
+  range = F64(tenths) / 10.0
+  conditions = Conditions { front_rows: 2, transmitter_loss: 0.0, range, car_loss: 0.0 }
+  var radio = Radio.new(lot.parse("#.#.\n.##\n\n#..#.\n..#"), conditions), rng = random.new(seed)
+  var now: Slot = 0
+  for move in random_moves(radio.lot, 60, edit rng) {
+    _ = radio.apply(move)
+    spots = copy radio.lot.spots
+    present = radio.lot.rows.flatten().filter_map(bay => bay).sorted()
+    expect radio.send_from_transmitter(edit rng) == present.filter(id => spots[id].row < 2)
+    for sender in present {
+      now += 1
+      expect radio.send(sender, now, edit rng) == present.filter(id => {
+        (down, across) = (spots[id].row - spots[sender].row, spots[id].bay - spots[sender].bay)
+        id != sender and 100 * (down * down + across * across) <= tenths * tenths
+      })
+    }
   }
 }
