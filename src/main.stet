@@ -61,7 +61,7 @@ fn simulate_lot(options: Options) -> Text {
   parked = lot.parse(io.read_text(options.layout.path()))
   var updates = List<List<u8>>()
   for file in options.updates { updates.push(read_update(file)) }
-  report.render(options.format, parked, network.run(parked, updates, options.settings()))
+  report.render(options.format, network.run(parked, updates, options.settings()))
 }
 
 fn main() -> u8 {

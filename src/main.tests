@@ -75,7 +75,7 @@ test "the files, in their order, and the options' exact values are what's simula
     scenarios.write_file("first", first)
     scenarios.write_file("second", second)
     expect run_command("lot first second {options} --format {format.name}")
-      == CommandResult { stdout: report.render(format, parked, outcome) }
+      == CommandResult { stdout: report.render(format, outcome) }
   })
 }
 

@@ -268,6 +268,7 @@ fn Network.outcome(self) -> Outcome {
   })
 
   Outcome {
+    lot: @radio.lot,
     cars,
     transmitter: @transmitter_traffic,
     decoding_times: @timesheet.by_version,

@@ -16,8 +16,8 @@ fn settings_with(budget: Size = 10_000, loss: Loss = 0.0, seed: Int = 1) -> Sett
 fn bytes_of(size: Size, seed: Int = 0) -> List<u8> { random.new(seed).bytes(size) }
 
 // All that the report is made from. An Outcome has no `==`, since one field is only for proofs.
-fn facts(outcome: Outcome) -> (List<CarOutcome>, Traffic, List<List<Slot>>) {
-  (outcome.cars, outcome.transmitter, outcome.decoding_times)
+fn facts(outcome: Outcome) -> (Lot, List<CarOutcome>, Traffic, List<List<Slot>>) {
+  (outcome.lot, outcome.cars, outcome.transmitter, outcome.decoding_times)
 }
 
 fn fates(outcome: Outcome) -> List<Fate> { outcome.cars.map(each_car => each_car.fate) }

@@ -1,4 +1,5 @@
 // What happened in a run.
+import ./lot { Lot }
 import ./timer { Slot }
 import ./update { Download }
 
@@ -18,6 +19,7 @@ pub data Traffic {
 pub data CarOutcome { fate: Fate, traffic: Traffic, is_spent: Bool }
 
 pub data Outcome {
+  lot: Lot,  // As it ends.
   cars: List<CarOutcome>,
   transmitter: Traffic,
   // For each version, how long after its release each car that decoded it did so, in rising order.

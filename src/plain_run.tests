@@ -170,5 +170,5 @@ fn World.outcome(self, is_reachable: [Bool], settings: Settings) -> Outcome {
     is_spent: @transmissions.count(each_one => each_one.sender == id) == settings.budget,
   })
 
-  Outcome { cars, transmitter: @traffic_of(none), decoding_times }
+  Outcome { lot: @radio.lot, cars, transmitter: @traffic_of(none), decoding_times }
 }

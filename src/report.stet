@@ -1,5 +1,4 @@
 // Puts the outcome of a run into words.
-import ./lot { Lot }
 import ./outcome { Fate, Outcome, Traffic }
 import ./timer { Slot }
 
@@ -15,16 +14,16 @@ table describe(fate: Fate) -> Str {
   :out_of_reach => "out of reach"
 }
 
-pub fn render(format: Format, lot: Lot, outcome: Outcome) -> Text {
+pub fn render(format: Format, outcome: Outcome) -> Text {
   match format {
-    :summary => summary(lot, outcome)
-    :map => map_of(lot, outcome) + "\n" + summary(lot, outcome)
-    :csv => csv_of(lot, outcome)
+    :summary => summary(outcome)
+    :map => map_of(outcome) + "\n" + summary(outcome)
+    :csv => csv_of(outcome)
   }
 }
 
-fn summary(lot: Lot, outcome: Outcome) -> Text {
-  [times_section(outcome), traffic_section(outcome), stranded_section(lot, outcome)].join("\n")
+fn summary(outcome: Outcome) -> Text {
+  [times_section(outcome), traffic_section(outcome), stranded_section(outcome)].join("\n")
 }
 
 fn times_section(outcome: Outcome) -> Text {
@@ -73,12 +72,12 @@ fn mixtures_line(traffic: Traffic) -> Text {
     + " ({traffic.redundant} redundant, {traffic.unheard} unheard)"
 }
 
-fn stranded_section(lot: Lot, outcome: Outcome) -> Text {
+fn stranded_section(outcome: Outcome) -> Text {
   var text = "Stranded cars: {outcome.cars.count(each_car => each_car.fate.time() is none)}\n"
   for fate in [Fate.incomplete, Fate.never_told, Fate.out_of_reach] {
     var spots = List<Text>()
     for id, each_car in outcome.cars {
-      if each_car.fate == fate { spots.push("{lot.spots[id]}") }
+      if each_car.fate == fate { spots.push("{outcome.lot.spots[id]}") }
     }
 
     if spots.is_empty() { continue }
@@ -92,11 +91,11 @@ fn stranded_section(lot: Lot, outcome: Outcome) -> Text {
 }
 
 // Draws the lot, with a mark for how each car fared with the last version.
-fn map_of(lot: Lot, outcome: Outcome) -> Text {
+fn map_of(outcome: Outcome) -> Text {
   slowest = outcome.cars.filter_map(each_car => each_car.fate.time()).max() else 1
   step = slowest.ceil_div(10)
   var text = ""
-  for row in lot.rows {
+  for row in outcome.lot.rows {
     for bay in row {
       text.add(if bay is some(id) { mark(outcome.cars[id].fate, step) } else { "." })
     }
@@ -117,10 +116,10 @@ fn mark(fate: Fate, step: Int) -> Text {
   }
 }
 
-fn csv_of(lot: Lot, outcome: Outcome) -> Text {
+fn csv_of(outcome: Outcome) -> Text {
   var text = "row,bay,fate,slots,useful,redundant,unheard,reports\n"
   for id, each_car in outcome.cars {
-    (spot, sent) = (lot.spots[id], each_car.traffic)
+    (spot, sent) = (outcome.lot.spots[id], each_car.traffic)
     slots = if each_car.fate.time() is some(time) { "{time}" } else { "" }
     text.add("{spot.row + 1},{spot.bay + 1},{describe(each_car.fate)},{slots},")
     text.add("{sent.useful},{sent.redundant},{sent.unheard},{sent.reports}\n")

@@ -1,8 +1,10 @@
+import ./lot
 import ./outcome { CarOutcome }
 
 fn sample_outcome() -> Outcome {
   busy = Traffic { useful: 10, redundant: 2, unheard: 1, reports: 4, early: 6 }
   Outcome {
+    lot: lot.parse("#.#\n##\n\n #"),
     cars: [
       CarOutcome { fate: :decoded(10), traffic: busy, is_spent: true },
       CarOutcome { fate: :decoded(50), traffic: Traffic { ..busy, reports: 1 }, is_spent: false },
@@ -15,12 +17,8 @@ fn sample_outcome() -> Outcome {
   }
 }
 
-fn sample_lot() -> Lot {
-  lot.parse("#.#\n##\n\n #") catch e { panic("{e}") }
-}
-
 test "the summary adds up every car" {
-  expect summary(sample_lot(), sample_outcome()) == """
+  expect summary(sample_outcome()) == """
     Decoding times, in slots from each release
       version 1: 0 of 5 cars
       version 2: 2 of 5 cars; first 10, median 10, 90% 50, last 50
@@ -56,12 +54,11 @@ test "the map has the layout's shape, and the summary follows it" {
 
     """
 
-  expect render(:map, sample_lot(), sample_outcome())
-    == picture + "\n" + summary(sample_lot(), sample_outcome())
+  expect render(:map, sample_outcome()) == picture + "\n" + summary(sample_outcome())
 }
 
 test "the CSV has a line for each car" {
-  expect render(:csv, sample_lot(), sample_outcome()) == """
+  expect render(:csv, sample_outcome()) == """
     row,bay,fate,slots,useful,redundant,unheard,reports
     1,1,decoded,10,10,2,1,4
     1,3,decoded,50,10,2,1,1
@@ -72,8 +69,10 @@ test "the CSV has a line for each car" {
     """
 }
 
+// The cars stand in one row.
 fn outcome_of(fates: [Fate]) -> Outcome {
   Outcome {
+    lot: lot.parse("#".repeat(fates.size)),
     cars: fates.map(fate => CarOutcome { fate, traffic: Traffic {}, is_spent: false }),
     transmitter: Traffic {},
     decoding_times: [fates.filter_map(fate => fate.time()).sorted()],
@@ -87,18 +86,17 @@ test "the times are those by which half and nine tenths of the cars had decoded"
 
 test "every stranded car is counted, and the first five are named" {
   named = "row 1, bay 1; row 1, bay 2; row 1, bay 3; row 1, bay 4; row 1, bay 5"
-  expect stranded_section(lot.parse("#####"), outcome_of(List.filled(5, Fate.incomplete)))
+  expect stranded_section(outcome_of(List.filled(5, Fate.incomplete)))
     == "Stranded cars: 5\n  incomplete: 5 ({named})\n"
-  expect stranded_section(lot.parse("######"), outcome_of(List.filled(6, Fate.incomplete)))
+  expect stranded_section(outcome_of(List.filled(6, Fate.incomplete)))
     == "Stranded cars: 6\n  incomplete: 6 ({named}; ...)\n"
 }
 
 test "the map has one mark for each bay, whatever the times" {
-  picture = map_of(lot.parse("##"), outcome_of([:decoded(1), :decoded(each(1..=120))]))
+  picture = map_of(outcome_of([:decoded(1), :decoded(each(1..=120))]))
   expect picture.lines()[0].size == 2 and picture.starts_with("0")
 }
 
 test "a lot where no car decoded has a map" {
-  expect map_of(lot.parse("#"), outcome_of([:never_told]))
-    .starts_with("?\n\n0 to 9: decoded, in steps of 1 slot ")
+  expect map_of(outcome_of([:never_told])).starts_with("?\n\n0 to 9: decoded, in steps of 1 slot ")
 }
