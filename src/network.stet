@@ -1,7 +1,8 @@
-// Runs the transmitter and every car, slot by slot, until nobody has anything more to send.
+// Runs the transmitter and every car, slot by slot, until the last move has been made and nobody
+// has anything more to send.
 import random { Rng }
 import ./car { Car }
-import ./lot { Lot }
+import ./lot { Lot, Move }
 import ./neighbors { CarId }
 import ./outcome { CarOutcome, Fate, Outcome, Traffic }
 import ./page { ByteCount }
@@ -24,6 +25,8 @@ pub type Network {
   settings: Settings,
   releases: List<Release>,
   released: Size,  // How many versions have gone on the air, which is also the newest one's number.
+  moves: List<Move>,
+  moves_made: Size,
   transmitter: Transmitter?,
   cars: List<Car>,
   radio: Radio,
@@ -79,10 +82,10 @@ pub proof fn cars_decode_the_original(network: Network, parked: Car, release: Re
   }
 }
 
-// The updates are versions 1, 2 and so on.
-pub fn run(lot: Lot, updates: [List<u8>], settings: Settings) -> Outcome {
+// The updates are versions 1, 2 and so on. The moves have to be ones that `moves.parse` accepts.
+pub fn run(lot: Lot, updates: [List<u8>], settings: Settings, moves: [Move] = []) -> Outcome {
   require updates.size >= 1, updates.all(bytes => bytes.size >= 1)
-  claim result.cars.size == lot.spots.size
+  claim result.cars.size == lot.spots.size + moves.count(move => move.action is :arrive(_))
   claim every each_car in result.cars { each_car.traffic.total() <= settings.budget }
   claim every each_car in result.cars {
     each_car.is_spent == (each_car.traffic.total() == settings.budget)
@@ -106,11 +109,17 @@ pub fn run(lot: Lot, updates: [List<u8>], settings: Settings) -> Outcome {
     }
   }
 
-  // A car is reported as decoded exactly when it holds all of the last version, and as incomplete
-  // exactly when it has started on that version and holds less.
+  // A car is reported as decoded exactly when it holds all of the last version. Any other has left
+  // early if it's gone, and otherwise is incomplete exactly when it has started on that version.
   claim every id, each_car in result.cars {
-    if result.downloads[id] is some(held) and held.manifest.version == updates.size {
-      if held.is_complete() { each_car.fate is :decoded(_) } else { each_car.fate is :incomplete }
+    if result.downloads[id] is some(held)
+        and held.manifest.version == updates.size
+        and held.is_complete() {
+      each_car.fate is :decoded(_)
+    } else if not result.lot.is_parked(id) {
+      each_car.fate is :left_early
+    } else if result.downloads[id]?.manifest.version == updates.size {
+      each_car.fate is :incomplete
     } else {
       each_car.fate is :never_told | :out_of_reach
     }
@@ -120,12 +129,12 @@ pub fn run(lot: Lot, updates: [List<u8>], settings: Settings) -> Outcome {
   claim result.decoding_times[updates.size - 1].size
     == result.cars.count(each_car => each_car.fate is :decoded(_))
 
-  var network = Network.new(lot, updates, settings)
+  var network = Network.new(lot, updates, settings, moves)
   while network.step() {}
   network.outcome()
 }
 
-fn Network.new(lot: Lot, updates: [List<u8>], settings: Settings) -> Network {
+fn Network.new(lot: Lot, updates: [List<u8>], settings: Settings, moves: [Move] = []) -> Network {
   claim result.releases.size == updates.size
   claim every at, bytes in updates { result.releases[at].bytes == bytes }
 
@@ -134,6 +143,8 @@ fn Network.new(lot: Lot, updates: [List<u8>], settings: Settings) -> Network {
     settings,
     releases: List.filled_by(updates.size, at => Release { version: at + 1, bytes: updates[at] }),
     released: 0,
+    moves,
+    moves_made: 0,
     transmitter: none,
     cars: List.filled_by(car_count, id => Car.new(id, settings.budget, settings.announcements)),
     radio: Radio.new(lot, settings.conditions),
@@ -156,6 +167,8 @@ fn Network.step(edit self) -> Bool {
     @released += 1
   }
 
+  while @next_move() == @now { @make_move() }
+
   var contenders = List<CarId>()
   for id, turn in @turns {
     if turn is some(due) and due <= @now { contenders.push(id) }
@@ -176,9 +189,32 @@ fn Network.next_release(self) -> Slot? {
   if @released < @releases.size { @timesheet.release_slot(@released + 1) } else { none }
 }
 
+fn Network.next_move(self) -> Slot? { @moves.get(@moves_made)?.slot }
+
+fn Network.make_move(edit self) {
+  move = @moves[@moves_made]
+  @moves_made += 1
+  id = @radio.apply(move)
+  if move.action is :leave(_) {
+    @turns[id] = none
+    return
+  }
+
+  if move.action is :arrive(_) {
+    @cars.push(Car.new(id, @settings.budget, @settings.announcements))
+    @turns.push(none)
+    @traffic.push(Traffic {})
+    @timesheet.add_car(@now)
+  }
+
+  @cars[id].settle_in(@now)
+  @turns[id] = @cars[id].next_turn()
+}
+
 fn Network.next_busy_slot(self) -> Slot? {
   if @is_transmitter_needed() { return @now }
   var earliest = @next_release()
+  if @next_move() is some(slot) { earliest = min(slot, earliest else slot) }
   for turn in @turns {
     due = turn else continue
     if due <= @now { return @now }
@@ -253,14 +289,21 @@ fn record_decoding(
 
 fn Network.fate(self, id: CarId, is_reachable: Bool) -> Fate {
   if @timesheet.by_car[id] is some(time) { return :decoded(time) }
+  if not @radio.lot.is_parked(id) { return :left_early }
   if @cars[id].version() == @releases.size { return :incomplete }
   if is_reachable { :never_told } else { :out_of_reach }
+}
+
+// The cars that have started on the last version. One that has left has no links, so reaches
+// nobody.
+fn Network.sources(self) -> List<CarId> {
+  @cars.filter_map(parked => if parked.version() == @releases.size { parked.id } else { none })
 }
 
 fn Network.outcome(self) -> Outcome {
   claim result.downloads == @cars.map(parked => parked.download)
 
-  reachable = @radio.reachable()
+  reachable = @radio.reachable(@sources())
   cars = List.filled_by(@cars.size, id => CarOutcome {
     fate: @fate(id, reachable[id]),
     traffic: @traffic[id],
@@ -271,7 +314,7 @@ fn Network.outcome(self) -> Outcome {
     lot: @radio.lot,
     cars,
     transmitter: @transmitter_traffic,
-    decoding_times: @timesheet.by_version,
+    decoding_times: @timesheet.by_version.map(times => times.sorted()),
     downloads: proof_only(@cars.map(parked => parked.download)),
   }
 }

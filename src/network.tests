@@ -1,6 +1,8 @@
 import ./lot
+import ./moves as moves_file
 import ./plain_run { plain_run }
 import ./radio { Loss }
+import ./random_moves { random_moves }
 
 fn settings_with(budget: Size = 10_000, loss: Loss = 0.0, seed: Int = 1) -> Settings {
   Settings {
@@ -197,4 +199,70 @@ test "every car decodes in a lot where each has more neighbors than it can remem
   outcome =
     run(lot.parse("##########\n".repeat(15)), [bytes_of(20)], Settings { ..settings, conditions })
   expect outcome.decoding_times[0].size == 150
+}
+
+fn Scene.moves(self, parked: Lot) -> List<Move> {
+  var rng = random.new(@seed ^ 1)
+  random_moves(parked, 40, edit rng)
+}
+
+test "with any moves, the outcome is that of a plain run" (scene: Scene) {
+  (parked, updates, settings) = scene.inputs()
+  moves = scene.moves(parked)
+  expect facts(run(parked, updates, settings, moves))
+    == facts(plain_run(parked, updates, settings, moves))
+}
+
+test "with any moves and no loss, a car with battery decodes if a neighbor with battery has" (
+  scene: Scene,
+) {
+  (parked, updates, settings) = Scene { ..scene, car_loss: 0 }.inputs()
+  var network = Network.new(parked, updates[..1], settings, scene.moves(parked))
+  while network.step() {}
+  for id, car in network.cars {
+    if not network.radio.lot.is_parked(id) or car.sent == car.budget or car.has_decoded() {
+      continue
+    }
+
+    for other in network.radio.lot.within(settings.conditions.range, id) {
+      expect not network.cars[other].has_decoded() or network.cars[other].sent == car.budget
+    }
+  }
+}
+
+fn run_with(layout: Str, file: Str, updates: [List<u8>], settings: Settings) -> Outcome {
+  parked = lot.parse(layout)
+  run(parked, updates, settings, moves_file.parse(file, parked))
+}
+
+test "a car that leaves while it's asking sends nothing more, and one that's left goes on asking" {
+  // The second car starts to ask in slot 2, and the first has 10 blocks to pass on.
+  settings = settings_with(budget: 30)
+  gone = run_with("#\n#", "5 leave 2 1", [bytes_of(20)], settings)
+  expect gone.cars[1].fate == :left_early and 1 <= gone.cars[1].traffic.total() <= 3
+
+  deserted = run_with("#\n#", "5 leave 1 1", [bytes_of(20)], settings)
+  expect fates(deserted) == [Fate.left_early, Fate.incomplete] and deserted.cars[1].is_spent
+}
+
+test "the transmitter resumes for a car that's moved to the front, even in the last slot there is" {
+  outcome = run_with("#.\n\n#", "4294967295 move 3 1 1 2", [bytes_of(1)], settings_with(budget: 0))
+  expect fates(outcome) == [:decoded(1), :decoded(4_294_967_296)]
+}
+
+test "a chain of links may begin at a car with the last version, but only while it's there" {
+  (layout, settings) = ("#\n\n.##", settings_with(budget: 0))
+  expect fates(run_with(layout, "9 move 1 1 3 1", [bytes_of(1)], settings))
+    == [:decoded(1), :never_told, :never_told]
+  expect fates(run_with(layout, "9 move 1 1 3 1\n9 leave 3 1", [bytes_of(1)], settings))
+    == [:decoded(1), :out_of_reach, :out_of_reach]
+
+  later = Settings { ..settings, release_gap: 100 }
+  expect fates(run_with(layout, "9 move 1 1 3 1", [bytes_of(1), bytes_of(1)], later))
+    == [:out_of_reach, :out_of_reach, :out_of_reach]
+}
+
+test "times are in rising order, though a late arrival may be quick" {
+  outcome = run_with("#..\n#", "900 arrive 1 3", [bytes_of(1)], settings_with())
+  expect outcome.decoding_times == [[1, 1, 4]]
 }

@@ -4,7 +4,7 @@ import ./timer { Slot }
 import ./update { Download }
 
 // How a car ended up, as far as the last version goes. All but the first are stranded.
-pub type Fate = decoded(Slot) | incomplete | never_told | out_of_reach
+pub type Fate = decoded(Slot) | incomplete | never_told | out_of_reach | left_early
 
 // What was sent. A mixture is useless if no listener stored it, and it's counted as one of two
 // kinds.
@@ -22,7 +22,7 @@ pub data Outcome {
   lot: Lot,  // As it ends.
   cars: List<CarOutcome>,
   transmitter: Traffic,
-  // For each version, how long after its release each car that decoded it did so, in rising order.
+  // For each version, how long each car that decoded it took to do so, in rising order.
   decoding_times: List<List<Slot>>,
   // What each car held at the end, so that claims can tie its fate to its bytes.
   downloads: ProofOnly<List<Download?>> = proof_only([]),

@@ -1,9 +1,10 @@
 // A slow, plain version of `network.run`, to test it against. It drives the same cars and radio,
-// but it visits every slot, and it works out the outcome afterwards, from a log of what it saw the
-// cars hold. Keep it apart from network.stet, or one slip would change both.
+// but it visits every slot, it builds a new radio after each move, and it works out the outcome
+// afterwards, from a log of what it saw the cars hold. Keep it apart from network.stet, or one slip
+// would change both.
 import random { Rng }
 import ./car { Car }
-import ./lot { Lot }
+import ./lot { Lot, Move }
 import ./neighbors { CarId }
 import ./network { Settings }
 import ./outcome { CarOutcome, Fate, Outcome, Traffic }
@@ -20,6 +21,7 @@ data Decoding { id: CarId, version: Version, slot: Slot }
 
 type World {
   updates: List<List<u8>>,
+  lot: Lot,
   cars: List<Car>,
   radio: Radio,
   rng: Rng,
@@ -28,9 +30,10 @@ type World {
   decodings: List<Decoding> = [],
 }
 
-pub fn plain_run(lot: Lot, updates: [List<u8>], settings: Settings) -> Outcome {
+pub fn plain_run(lot: Lot, updates: [List<u8>], settings: Settings, moves: [Move] = []) -> Outcome {
   var world = World {
     updates: copy updates,
+    lot,
     cars: List.filled_by(
       lot.spots.size,
       id => Car.new(id, settings.budget, settings.announcements),
@@ -48,18 +51,39 @@ pub fn plain_run(lot: Lot, updates: [List<u8>], settings: Settings) -> Outcome {
       }
     }
 
+    for move in moves {
+      if move.slot == world.now { world.make(move, settings) }
+    }
+
     world.let_cars_send()
     edit transmitter = on_air else panic("the first version is released in slot 0")
     if not world.front_has(transmitter.on_air.manifest.version) {
       world.broadcast(edit transmitter)
     } else if world.now >= (updates.size - 1) * gap
-        and world.cars.all(parked => parked.next_turn() is none) {
-      return world.outcome(reachable(lot, settings.conditions), settings)
+        and moves.all(move => move.slot <= world.now)
+        and world.present().all(id => world.cars[id].next_turn() is none) {
+      return world.outcome(world.reachable(settings.conditions), settings)
     }
 
     world.now += 1
   }
 }
+
+fn World.make(edit self, move: Move, settings: Settings) {
+  id = @lot.apply(move)
+  @radio = Radio.new(@lot, settings.conditions)
+  match move.action {
+    :arrive(_) => {
+      @cars.push(Car.new(id, settings.budget, settings.announcements))
+      @cars[id].settle_in(@now)
+    }
+    :move(_, _) => @cars[id].settle_in(@now)
+    :leave(_) => {}
+  }
+}
+
+// The cars that stand in some bay.
+fn World.present(self) -> List<CarId> { @lot.rows.flatten().filter_map(bay => bay).sorted() }
 
 fn World.has(self, id: CarId, version: Version) -> Bool {
   @decodings.any(decoding => decoding.id == id and decoding.version == version)
@@ -69,8 +93,8 @@ fn World.front_has(self, version: Version) -> Bool { @radio.front.all(id => @has
 
 fn World.let_cars_send(edit self) {
   var contenders = List<CarId>()
-  for id, parked in @cars {
-    if parked.next_turn() is some(due) and due <= @now { contenders.push(id) }
+  for id in @present() {
+    if @cars[id].next_turn() is some(due) and due <= @now { contenders.push(id) }
   }
 
   @rng.shuffle(edit contenders)
@@ -126,13 +150,18 @@ fn World.look_for_decodings(edit self, listeners: [CarId]) {
   }
 }
 
-fn reachable(lot: Lot, conditions: Conditions) -> List<Bool> {
-  var is_reached =
-    lot.spots.map(spot => spot.row < conditions.front_rows and conditions.transmitter_loss != 1.0)
+fn World.reachable(self, conditions: Conditions) -> List<Bool> {
+  present = @present()
+  var is_reached = List.filled(@cars.size, false)
+  for id in present {
+    is_in_front = @lot.spots[id].row < conditions.front_rows and conditions.transmitter_loss != 1.0
+    is_reached[id] = is_in_front or @cars[id].version() == @updates.size
+  }
+
   if conditions.car_loss == 1.0 { return is_reached }
-  for _ in lot.spots {
-    for id in 0..lot.spots.size {
-      if lot.within(conditions.range, id).any(other => is_reached[other]) { is_reached[id] = true }
+  for _ in present {
+    for id in present {
+      if @lot.within(conditions.range, id).any(other => is_reached[other]) { is_reached[id] = true }
     }
   }
 
@@ -154,13 +183,16 @@ fn World.outcome(self, is_reachable: [Bool], settings: Settings) -> Outcome {
   var fates: List<Fate> = is_reachable.map(it_is => if it_is { :never_told } else { :out_of_reach })
   for id, parked in @cars {
     if parked.version() == @updates.size { fates[id] = :incomplete }
+    if not @present().has(id) { fates[id] = :left_early }
   }
 
   var decoding_times = List.filled(@updates.size, List<Slot>())
   for decoding in @decodings {
     released_in = (decoding.version - 1) * Int(settings.release_gap)
-    time = decoding.slot - released_in + 1  // Both of those slots count.
+    arrived_in = @lot.stays[decoding.id].arrived else 0
+    time = decoding.slot - max(released_in, arrived_in) + 1  // The first and last slots both count.
     decoding_times[decoding.version - 1].push(time)
+    decoding_times[decoding.version - 1].sort()
     if decoding.version == @updates.size { fates[decoding.id] = :decoded(time) }
   }
 
@@ -170,5 +202,5 @@ fn World.outcome(self, is_reachable: [Bool], settings: Settings) -> Outcome {
     is_spent: @transmissions.count(each_one => each_one.sender == id) == settings.budget,
   })
 
-  Outcome { lot: @radio.lot, cars, transmitter: @traffic_of(none), decoding_times }
+  Outcome { lot: @lot, cars, transmitter: @traffic_of(none), decoding_times }
 }

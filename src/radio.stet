@@ -91,9 +91,10 @@ fn survivors(listeners: [CarId], loss: Loss, edit rng: Rng) -> List<CarId> {
   heard
 }
 
-// For each car, whether any chain of links leads to it from the transmitter.
-pub fn Radio.reachable(self) -> List<Bool> {
+// For each car, whether any chain of links leads to it from the transmitter or one of `sources`.
+pub fn Radio.reachable(self, sources: [CarId] = []) -> List<Bool> {
   var is_reached = List.filled(@links.size, false), pending = copy @front
+  pending.extend(sources)
   while pending.pop() is some(id) {
     if is_reached[id] { continue }
     is_reached[id] = true

@@ -12,6 +12,7 @@ table describe(fate: Fate) -> Str {
   :incomplete   => "incomplete"
   :never_told   => "never told"
   :out_of_reach => "out of reach"
+  :left_early   => "left early"
 }
 
 pub fn render(format: Format, outcome: Outcome) -> Text {
@@ -74,7 +75,7 @@ fn mixtures_line(traffic: Traffic) -> Text {
 
 fn stranded_section(outcome: Outcome) -> Text {
   var text = "Stranded cars: {outcome.cars.count(each_car => each_car.fate.time() is none)}\n"
-  for fate in [Fate.incomplete, Fate.never_told, Fate.out_of_reach] {
+  for fate in [Fate.incomplete, Fate.never_told, Fate.out_of_reach, Fate.left_early] {
     var spots = List<Text>()
     for id, each_car in outcome.cars {
       if each_car.fate == fate { spots.push("{outcome.lot.spots[id]}") }
@@ -113,6 +114,7 @@ fn mark(fate: Fate, step: Int) -> Text {
     :incomplete => "x"
     :never_told => "?"
     :out_of_reach => "!"
+    :left_early => panic("a car that has left isn't on the map")
   }
 }
 

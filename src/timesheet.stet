@@ -5,6 +5,7 @@ import ./update { Version }
 
 pub type Timesheet {
   release_gap: u32,
+  arrivals: List<Slot>,                       // 0 for a car that was there from the start.
   pub readonly by_version: List<List<Slot>>,  // In the order that the cars decoded.
   pub readonly by_car: List<Slot?>,           // For the last version.
 }
@@ -18,9 +19,16 @@ pub fn Timesheet.new(release_gap: u32, version_count: Size, car_count: Size) -> 
 
   Timesheet {
     release_gap,
+    arrivals: List.filled(car_count, 0),
     by_version: List.filled(version_count, List<Slot>()),
     by_car: List.filled_by(car_count, _ => none),
   }
+}
+
+// The next car arrives in this slot.
+pub fn Timesheet.add_car(edit self, now: Slot) {
+  @arrivals.push(now)
+  @by_car.push(none)
 }
 
 pub fn Timesheet.release_slot(self, version: Version) -> Slot { (version - 1) * Int(@release_gap) }
@@ -38,7 +46,7 @@ pub fn Timesheet.record(edit self, id: CarId, version: Version, now: Slot) {
     }
   }
 
-  time = now + 1 - @release_slot(version)
+  time = now + 1 - max(@release_slot(version), @arrivals[id])
   @by_version[version - 1].push(time)
   if version == @by_version.size { @by_car[id] = time }
 }
@@ -50,4 +58,12 @@ test "a time counts from its version's release, and includes the slot that the c
   timesheet.record(0, 2, 130)
   expect timesheet.by_version == [[1, 121], [31]]
   expect timesheet.by_car.map(time => time else 0) == [31, 0, 0]
+}
+
+test "a time counts from the car's arrival, if that's later than the release" {
+  var timesheet = Timesheet.new(100, 2, 0)
+  timesheet.add_car(40)
+  timesheet.record(0, 1, 44)
+  timesheet.record(0, 2, 130)
+  expect timesheet.by_version == [[5], [31]]
 }
