@@ -1,9 +1,10 @@
 // lotmix LAYOUT UPDATE...
 //
-// Reads the layout and the updates, runs the simulation and prints its report.
+// Reads the layout, the updates and any moves, runs the simulation and prints its report.
 import cli
 import io
-import ./lot { LayoutError, Lot, Range }
+import ./lot { LayoutError, Lot, Move, Range }
+import ./moves { BadLine }
 import ./network { Settings }
 import ./page { ByteCount }
 import ./radio { Conditions, Loss }
@@ -14,26 +15,29 @@ type AnnouncementCount = Int where 1 <= it <= 1 << 56
 
 // Simulates parked cars that spread an update by recombining coded packets.
 data Options {
-  layout: cli.File,  // a line for each row, nearest first: # is a car, . is empty
+  layout: cli.File,      // a line for each row, nearest first: # is a car, . is empty
   updates: UpdateFiles,  // a file for each version, oldest first
-  front_rows: Size = 2,  // how many rows can hear the transmitter
-  range: Range = 2.5,  // how far a car can be heard, in bays
-  transmitter_loss: Loss = 0.1,  // the chance of missing a packet from the transmitter
-  car_loss: Loss = 0.2,  // the chance of missing a packet from a car
-  budget: Size = 500,  // how many packets each car may send
-  block_size: ByteCount = 256,  // the bytes in a block
+  // a line for each move: SLOT arrive|leave ROW BAY, or SLOT move ROW BAY NEWROW NEWBAY
+  moves: cli.File?,
+  front_rows: Size = 2,                  // how many rows can hear the transmitter
+  range: Range = 2.5,                    // how far a car can be heard, in bays
+  transmitter_loss: Loss = 0.1,          // the chance of missing a packet from the transmitter
+  car_loss: Loss = 0.2,                  // the chance of missing a packet from a car
+  budget: Size = 500,                    // how many packets each car may send
+  block_size: ByteCount = 256,           // the bytes in a block
   announcements: AnnouncementCount = 8,  // how many times a car says that it has decoded
-  release_gap: u32 = 1000,  // the slots from one version to the next
-  seed: Int = 1,  // the same seed gives the same run
+  release_gap: u32 = 1000,               // the slots from one version to the next
+  seed: Int = 1,                         // the same seed gives the same run
   // a map adds a picture of the lot, and csv has a line for each car
   format: report.Format = :summary,
 }
 
 Options is cli.Cli {
-  layout as "LAYOUT", updates as "UPDATE", format as "--format"
+  layout as "LAYOUT", updates as "UPDATE", moves as "--moves FILE", format as "--format"
 }
 
 type EmptyUpdate { name: Text }
+type BadMoves { name: Text, line: BadLine }
 
 fn Options.settings(self) -> Settings {
   Settings {
@@ -57,11 +61,18 @@ fn read_update(file: cli.File) -> List<u8> {
   bytes
 }
 
+fn read_moves(file: cli.File, parked: Lot) -> List<Move> {
+  bytes = io.read(file.path())
+  moves.parse(bytes, parked) catch line { fail BadMoves { name: file.text(), line } }
+}
+
 fn simulate_lot(options: Options) -> Text {
   parked = lot.parse(io.read_text(options.layout.path()))
   var updates = List<List<u8>>()
   for file in options.updates { updates.push(read_update(file)) }
-  report.render(options.format, network.run(parked, updates, options.settings()))
+  planned = if options.moves is some(file) { read_moves(file, parked) } else { [] }
+  outcome = network.run(parked, updates, options.settings(), planned)
+  report.render(options.format, outcome, has_moves: options.moves is not none)
 }
 
 fn main() -> u8 {
@@ -71,6 +82,7 @@ fn main() -> u8 {
       io.Error(problem) => io.report(2, "lotmix: {problem}")
       LayoutError(problem) => io.report(2, "lotmix: {options.layout.text()}: {problem}")
       EmptyUpdate(update) => io.report(2, "lotmix: {update.name}: the update is empty")
+      BadMoves(bad) => io.report(2, "lotmix: {bad.name}: {bad.line}")
     }
   }
 

@@ -134,3 +134,200 @@ test "a request for a newer version doesn't leave cars asking for the older in v
     expect summary.contains("battery limit: 0\n")
   })
 }
+
+// Runs a lossless lot with one front row, where a car hears only those right beside it.
+fn run_moves(layout: Str, file: Str, arguments: Str) -> CommandResult {
+  scenarios.write_file("lot", layout)
+  scenarios.write_file("moves", file)
+  scenarios.write_file("v2", "b")
+  run_command(
+    "lot {arguments} --moves moves --front-rows 1 --range 1 --transmitter-loss 0 --car-loss 0"
+  )
+}
+
+test "an updated car that's parked beside a stranded one updates it" with scenarios {
+  file = "1000 move 1 1 4 2\n"
+  expected = """
+    ..
+    ..
+    ..
+    90
+
+    0 to 9: decoded, in steps of 101 slots   x: incomplete   ?: never told   !: out of reach
+
+    Decoding times, in slots from each release or arrival
+      version 1: 2 of 2 cars; first 1, median 1, 90% 1003, last 1003
+
+    Transmissions
+      transmitter: 1 mixtures, 0 useless (0 redundant, 0 unheard)
+      cars: 1 mixtures, 0 useless (0 redundant, 0 unheard)
+      mixtures sent before decoding: 0
+      reports with no mixture: 6
+      most from one car: 4
+      cars at their battery limit: 0
+
+    Stranded cars: 0
+
+    """
+
+  with_tool(() => {
+    expect run_moves("#.\n..\n..\n#.\n", file, "v1 --announcements 2 --format map")
+      == CommandResult { stdout: expected }
+  })
+}
+
+test "an arrival announces that it has no version, and is timed from its arrival" with scenarios {
+  file = "1000 arrive 2 1\n\n1000 arrive 3 3\n"
+  expected = """
+    row,bay,fate,slots,useful,redundant,unheard,reports,arrived,left
+    1,1,decoded,1,1,0,0,3,,
+    2,1,decoded,2,0,0,0,4,1000,
+    3,3,out of reach,,0,0,0,3,1000,
+
+    """
+
+  with_tool(() => {
+    expect run_moves("#..\n...\n...\n", file, "v1 --announcements 3 --format csv")
+      == CommandResult { stdout: expected }
+  })
+}
+
+test "a car that leaves is decoded or has left early, and the transmitter resumes for an arrival"
+    with scenarios {
+  file = "0 leave 1 1\n1 leave 1 3\n500 arrive 1 1\n"
+  expected = """
+    row,bay,fate,slots,useful,redundant,unheard,reports,arrived,left
+    1,1,left early,,0,0,0,0,,0
+    1,3,decoded,1,0,0,0,0,,1
+    1,1,decoded,1,0,0,0,3,500,
+
+    """
+
+  with_tool(() => {
+    expect run_moves("#.#\n", file, "v1 --announcements 2 --format csv")
+      == CommandResult { stdout: expected }
+  })
+}
+
+test "a car that's moved with a flat battery tells nobody" with scenarios {
+  file = "1000 move 1 1 4 2\n"
+  expected = """
+    Decoding times, in slots from each release or arrival
+      version 1: 2 of 3 cars; first 1, median 1, 90% 1, last 1
+
+    Transmissions
+      transmitter: 1 mixtures, 0 useless (0 redundant, 0 unheard)
+      cars: 0 mixtures, 0 useless (0 redundant, 0 unheard)
+      mixtures sent before decoding: 0
+      reports with no mixture: 4
+      most from one car: 2
+      cars at their battery limit: 2
+
+    Stranded cars: 1
+      never told: 1 (row 4, bay 1)
+
+    """
+
+  with_tool(() => {
+    expect run_moves("#.#\n...\n...\n#..\n", file, "v1 --budget 2 --announcements 2")
+      == CommandResult { stdout: expected }
+  })
+}
+
+test "a car that was away for a release gets it when it's moved back" with scenarios {
+  file = "500 move 1 3 4 3\n500 leave 1 5\n2000 move 4 3 2 1\n"
+  expected = """
+    Decoding times, in slots from each release or arrival
+      version 1: 3 of 3 cars; first 1, median 1, 90% 1, last 1
+      version 2: 2 of 3 cars; first 1, median 1, 90% 1002, last 1002
+
+    Transmissions
+      transmitter: 2 mixtures, 0 useless (0 redundant, 0 unheard)
+      cars: 1 mixtures, 0 useless (0 redundant, 0 unheard)
+      mixtures sent before decoding: 0
+      reports with no mixture: 13
+      most from one car: 7
+      cars at their battery limit: 0
+
+    Stranded cars: 1
+      left early: 1 (row 1, bay 5)
+
+    """
+
+  with_tool(() => {
+    expect run_moves("#.#.#\n.....\n.....\n.....\n", file, "v1 v2 --announcements 2")
+      == CommandResult { stdout: expected }
+  })
+}
+
+test "the map shows the lot as it ends, and the summary counts every car" with scenarios {
+  file = "100 arrive 2 1\n200 move 2 1 3 2\n300 leave 1 1\n400 arrive 2 2\n1500 arrive 1 1\n"
+  expected = """
+    0.
+    .!
+    .!
+
+    0 to 9: decoded, in steps of 1 slot   x: incomplete   ?: never told   !: out of reach
+
+    Decoding times, in slots from each release or arrival
+      version 1: 3 of 4 cars; first 1, median 2, 90% 2, last 2
+      version 2: 1 of 4 cars; first 1, median 1, 90% 1, last 1
+
+    Transmissions
+      transmitter: 2 mixtures, 0 useless (0 redundant, 0 unheard)
+      cars: 2 mixtures, 0 useless (0 redundant, 0 unheard)
+      mixtures sent before decoding: 0
+      reports with no mixture: 8
+      most from one car: 4
+      cars at their battery limit: 0
+
+    Stranded cars: 3
+      out of reach: 2 (row 3, bay 2; row 2, bay 2)
+      left early: 1 (row 1, bay 1)
+
+    """
+
+  with_tool(() => {
+    expect run_moves("#.\n..\n..\n", file, "v1 v2 --announcements 1 --format map")
+      == CommandResult { stdout: expected }
+  })
+}
+
+test "an empty file of moves changes only the heading and the columns" with scenarios {
+  with_tool(() => {
+    expect run_command("line v1 --moves empty").stdout
+      == run_command("line v1").stdout.replace("each release", "each release or arrival")
+    expect run_moves("#", "", "v1 --format csv").stdout
+      == "row,bay,fate,slots,useful,redundant,unheard,reports,arrived,left\n1,1,decoded,1,0,0,0,8,,\n"
+  })
+}
+
+test "a lot may end empty, and the map's steps still count the cars that have left" with scenarios {
+  with_tool(() => {
+    expect run_moves(
+      "#.\n..\n#.",
+      "99 move 3 1 1 2\n200 leave 1 2\n200 leave 1 1",
+      "v1 --format map",
+    ).stdout.starts_with("..\n..\n..\n\n0 to 9: decoded, in steps of 10 slots ")
+  })
+}
+
+test "a bad file of moves is refused, by its name and its first bad line" with scenarios {
+  with_tool(() => {
+    expect run_moves(
+      "##\n..\n",
+      "5 move 1 1 2 1\n\n5 arrive 1 1\n9 move 1 2 2 1\n3 leave 1 1\n",
+      "v1",
+    ) == refusal("moves: line 4: row 2, bay 1 is occupied")
+    expect run_moves("##\n\n##\n", "7 leave 3 2\n7 arrive 2 1\n", "v1")
+      == refusal("moves: line 2: the layout doesn't draw row 2, bay 1")
+    expect run_moves("#.", "7 leave 1 2", "v1") == refusal("moves: line 1: row 1, bay 2 is empty")
+    expect run_moves("#.", "7 arrive 1 2\n6 leave 1 2", "v1")
+      == refusal("moves: line 2: its slot is earlier than the one before")
+    expect run_moves("#.", "7 park 1 2", "v1") == refusal(
+      "moves: line 1: expected SLOT arrive|leave ROW BAY or SLOT move ROW BAY NEWROW NEWBAY,"
+        + " with slots from 0 to 4294967295, and rows and bays from 1"
+    )
+    expect run_command("line v1 --moves nowhere") == refusal("\"nowhere\": no such file or folder")
+  })
+}

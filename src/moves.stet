@@ -6,18 +6,18 @@ pub type Problem = wrong_form | earlier_slot | bay(BayError)
 // Lines count from 1, and blank ones count too.
 pub data BadLine { number: Int, problem: Problem }
 
+const forms: LogLine = "SLOT arrive|leave ROW BAY or SLOT move ROW BAY NEWROW NEWBAY"
+const limits: LogLine = "slots from 0 to 4294967295, and rows and bays from 1"
+
 pub BadLine is Shown {
   fn text(self) -> LogLine {
     match @problem {
-      :wrong_form => "line {@number}: expected {forms}"
+      :wrong_form => "line {@number}: expected {forms}, with {limits}"
       :earlier_slot => "line {@number}: its slot is earlier than the one before"
       :bay(problem) => "line {@number}: {problem}"
     }
   }
 }
-
-const forms = "SLOT arrive ROW BAY, SLOT leave ROW BAY or SLOT move ROW BAY NEWROW NEWBAY,"
-  + " with slots from 0 to 4294967295, and rows and bays from 1"
 
 // Tries each move on a copy of the lot, so that a run can make all of those that are returned.
 pub fn parse(file: [u8], start: Lot) -> List<Move> {

@@ -15,20 +15,24 @@ table describe(fate: Fate) -> Str {
   :left_early   => "left early"
 }
 
-pub fn render(format: Format, outcome: Outcome) -> Text {
+// `has_moves` says that a file of moves was given, even an empty one.
+pub fn render(format: Format, outcome: Outcome, has_moves: Bool = false) -> Text {
   match format {
-    :summary => summary(outcome)
-    :map => map_of(outcome) + "\n" + summary(outcome)
-    :csv => csv_of(outcome)
+    :summary => summary(outcome, has_moves)
+    :map => map_of(outcome) + "\n" + summary(outcome, has_moves)
+    :csv => csv_of(outcome, has_moves)
   }
 }
 
-fn summary(outcome: Outcome) -> Text {
-  [times_section(outcome), traffic_section(outcome), stranded_section(outcome)].join("\n")
+fn summary(outcome: Outcome, has_moves: Bool) -> Text {
+  [times_section(outcome, has_moves), traffic_section(outcome), stranded_section(outcome)].join(
+    "\n"
+  )
 }
 
-fn times_section(outcome: Outcome) -> Text {
-  var text = "Decoding times, in slots from each release\n"
+fn times_section(outcome: Outcome, has_moves: Bool) -> Text {
+  start = if has_moves { "release or arrival" } else { "release" }
+  var text = "Decoding times, in slots from each {start}\n"
   for index, times in outcome.decoding_times {
     text.add("  version {index + 1}: {times.size} of {outcome.cars.size} cars")
     if not times.is_empty() {
@@ -118,14 +122,20 @@ fn mark(fate: Fate, step: Int) -> Text {
   }
 }
 
-fn csv_of(outcome: Outcome) -> Text {
-  var text = "row,bay,fate,slots,useful,redundant,unheard,reports\n"
+fn csv_of(outcome: Outcome, has_moves: Bool) -> Text {
+  var text = "row,bay,fate,slots,useful,redundant,unheard,reports"
+  text.add(if has_moves { ",arrived,left\n" } else { "\n" })
   for id, each_car in outcome.cars {
-    (spot, sent) = (outcome.lot.spots[id], each_car.traffic)
-    slots = if each_car.fate.time() is some(time) { "{time}" } else { "" }
+    (spot, stay, sent) = (outcome.lot.spots[id], outcome.lot.stays[id], each_car.traffic)
+    slots = cell(each_car.fate.time())
     text.add("{spot.row + 1},{spot.bay + 1},{describe(each_car.fate)},{slots},")
-    text.add("{sent.useful},{sent.redundant},{sent.unheard},{sent.reports}\n")
+    text.add("{sent.useful},{sent.redundant},{sent.unheard},{sent.reports}")
+    text.add(if has_moves { ",{cell(stay.arrived)},{cell(stay.left)}\n" } else { "\n" })
   }
 
   text
+}
+
+fn cell(slot: Slot?) -> Text {
+  if slot is some(number) { "{number}" } else { "" }
 }

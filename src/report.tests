@@ -18,7 +18,7 @@ fn sample_outcome() -> Outcome {
 }
 
 test "the summary adds up every car" {
-  expect summary(sample_outcome()) == """
+  expect summary(sample_outcome(), false) == """
     Decoding times, in slots from each release
       version 1: 0 of 5 cars
       version 2: 2 of 5 cars; first 10, median 10, 90% 50, last 50
@@ -54,7 +54,7 @@ test "the map has the layout's shape, and the summary follows it" {
 
     """
 
-  expect render(:map, sample_outcome()) == picture + "\n" + summary(sample_outcome())
+  expect render(:map, sample_outcome()) == picture + "\n" + summary(sample_outcome(), false)
 }
 
 test "the CSV has a line for each car" {
@@ -81,7 +81,7 @@ fn outcome_of(fates: [Fate]) -> Outcome {
 
 test "the times are those by which half and nine tenths of the cars had decoded" {
   outcome = outcome_of(List.filled_by(100, id => Fate.decoded(id + 1)))
-  expect times_section(outcome).ends_with("first 1, median 50, 90% 90, last 100\n")
+  expect times_section(outcome, false).ends_with("first 1, median 50, 90% 90, last 100\n")
 }
 
 test "every stranded car is counted, and the first five are named" {
