@@ -18,6 +18,26 @@ pub type Lot {
   pub readonly spots: List<Spot>,         // Each car's last bay.
   pub readonly stays: List<Stay>,
 }
+  claim @stays.size == @spots.size
+
+  // A car stands in its last bay until it leaves, and in no other.
+  claim every id, spot in @spots {
+    if @stays[id].left is none { car_in(@rows, spot.row, spot.bay) == id }
+  }
+  claim every row: Size, bay: Size {
+    if car_in(@rows, row, bay) is some(id) {
+      id < @spots.size and @stays[id].left is none and @spots[id] == Spot { row, bay }
+    }
+  }
+
+spec fn car_in(rows: [List<CarId?>], row: Int, bay: Int) -> CarId? {
+  if 0 <= row < rows.size and 0 <= bay < rows[row].size { rows[row][bay] } else { none }
+}
+
+pub proof fn no_bay_holds_two_cars(lot: Lot, one: CarId, other: CarId) {
+  require one != other, lot.is_parked(one), lot.is_parked(other)
+  claim lot.spots[one] != lot.spots[other]
+}
 
 pub type Action = arrive(Spot) | leave(Spot) | move(from: Spot, to: Spot)
 pub data Move { slot: Slot, action: Action }
@@ -74,8 +94,46 @@ pub fn parse(layout: Str) -> Lot {
 
 pub fn Lot.is_parked(self, id: CarId) -> Bool { @stays.get(id) is some(stay) and stay.left is none }
 
+pub spec fn Lot.is_in(self, id: CarId, spot: Spot) -> Bool { @is_parked(id) and @spots[id] == spot }
+
+pub spec fn Lot.is_in_front(self, row_count: Size, id: CarId) -> Bool {
+  @is_parked(id) and @spots[id].row < row_count
+}
+
+// Both cars are in the lot, and in range of each other from where they now stand.
+pub spec fn Lot.are_in_range(self, range: Range, one: CarId, other: CarId) -> Bool {
+  one != other
+    and @is_parked(one)
+    and @is_parked(other)
+    and is_near(@spots[one], @spots[other], range)
+}
+
+// The first test follows from the second. It's here to spare the prover that step about floats.
+spec fn is_near(one: Spot, other: Spot, range: Range) -> Bool {
+  (down, across) = ((one.row - other.row).abs(), (one.bay - other.bay).abs())
+  max(down, across) <= range.to_int_clamped(0, 1 << 56)
+    and F64(down) * F64(down) + F64(across) * F64(across) <= range * range
+}
+
 // Makes a move, and returns the car that it's about.
 pub fn Lot.apply(edit self, move: Move) -> CarId {
+  claim if fails { identical(self, old self) }
+  claim if succeeds {
+    match move.action {
+      :arrive(to) => result == old @spots.size and @is_in(result, to)
+      :leave(from) => (old self).is_in(result, from) and not @is_parked(result)
+      :move(from, to) => (old self).is_in(result, from) and @is_in(result, to)
+    }
+  }
+
+  // Every other car stays as it was.
+  claim if succeeds {
+    @spots.size == old @spots.size + (if move.action is :arrive(_) { 1 } else { 0 })
+      and every id in 0..old @spots.size {
+        id == result or (@spots[id] == old @spots[id] and @stays[id] == old @stays[id])
+      }
+  }
+
   match move.action {
     :arrive(to) => {
       @check_free(to)
@@ -117,13 +175,26 @@ fn Lot.check_free(self, spot: Spot) {
 
 // The other cars that are no further away than `range`, in a straight line.
 pub fn Lot.within(self, range: Range, id: CarId) -> List<CarId> {
+  require @is_parked(id)
+  claim every other: CarId { result.has(other) == @are_in_range(range, id, other) }
+
   here = @spots[id]
   reach = range.to_int_clamped(0, 1 << 56)  // No lot is wider than this.
   var found = List<CarId>()
   for row in max(here.row - reach, 0)..min(here.row + reach + 1, @rows.size) {
+    invariant every other: CarId {
+      found.has(other) == (@are_in_range(range, id, other) and @spots[other].row < row)
+    }
+
     for bay in max(here.bay - reach, 0)..min(here.bay + reach + 1, @rows[row].size) {
+      invariant every seen: CarId {
+        found.has(seen)
+          == (@are_in_range(range, id, seen)
+            and (@spots[seen].row < row or (@spots[seen].row == row and @spots[seen].bay < bay)))
+      }
+
       other = @rows[row][bay] else continue
-      (down, across) = (F64(row - here.row), F64(bay - here.bay))
+      (down, across) = (F64((row - here.row).abs()), F64((bay - here.bay).abs()))
       if other != id and down * down + across * across <= range * range { found.push(other) }
     }
   }
@@ -132,6 +203,8 @@ pub fn Lot.within(self, range: Range, id: CarId) -> List<CarId> {
 }
 
 pub fn Lot.in_front(self, row_count: Size) -> List<CarId> {
+  claim every id: CarId { result.has(id) == @is_in_front(row_count, id) }
+
   var found = List<CarId>()
   for id, spot in @spots {
     if spot.row < row_count and @is_parked(id) { found.push(id) }

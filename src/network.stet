@@ -56,6 +56,12 @@ pub type Network {
     every parked in @cars { parked.agrees_with(release) }
   }
 
+  // Every car that was ever in the lot has one entry, and one that has left waits for no turn.
+  claim @cars.size == @radio.lot.spots.size and @turns.size == @cars.size
+  claim every id, turn in @turns { turn is none or @radio.lot.is_parked(id) }
+  claim @moves_made <= @moves.size
+  claim identical(@radio.conditions, @settings.conditions)
+
   // Every packet that a car has sent is counted.
   claim @traffic.size == @cars.size
   claim every id, parked in @cars {
@@ -74,6 +80,20 @@ spec fn is_released(manifest: Manifest, released: Int, settings: Settings) -> Bo
     and manifest.block_size == min(settings.block_size, manifest.size)
 }
 
+// The cars so far, and those that have yet to arrive.
+spec fn Network.final_car_count(self) -> Int {
+  @cars.size + @moves[@moves_made..].count(move => move.action is :arrive(_))
+}
+
+// A car that has left is gone for good, and neither sends nor hears.
+spec fn Network.leaves_the_gone_alone(self, before: Network) -> Bool {
+  @cars.size >= before.cars.size and every id, parked in before.cars {
+    if not before.radio.lot.is_parked(id) {
+      not @radio.lot.is_parked(id) and identical(@cars[id], parked)
+    }
+  }
+}
+
 // At any point in any run, whatever a car decodes is the version that it takes it for.
 pub proof fn cars_decode_the_original(network: Network, parked: Car, release: Release) {
   require network.cars.has(parked), network.releases.has(release)
@@ -86,6 +106,7 @@ pub proof fn cars_decode_the_original(network: Network, parked: Car, release: Re
 pub fn run(lot: Lot, updates: [List<u8>], settings: Settings, moves: [Move] = []) -> Outcome {
   require updates.size >= 1, updates.all(bytes => bytes.size >= 1)
   claim result.cars.size == lot.spots.size + moves.count(move => move.action is :arrive(_))
+  claim result.cars.size == result.lot.spots.size
   claim every each_car in result.cars { each_car.traffic.total() <= settings.budget }
   claim every each_car in result.cars {
     each_car.is_spent == (each_car.traffic.total() == settings.budget)
@@ -130,7 +151,11 @@ pub fn run(lot: Lot, updates: [List<u8>], settings: Settings, moves: [Move] = []
     == result.cars.count(each_car => each_car.fate is :decoded(_))
 
   var network = Network.new(lot, updates, settings, moves)
-  while network.step() {}
+  while network.step() {
+    invariant network.final_car_count()
+      == lot.spots.size + moves.count(move => move.action is :arrive(_))
+  }
+
   network.outcome()
 }
 
@@ -160,6 +185,9 @@ fn Network.new(lot: Lot, updates: [List<u8>], settings: Settings, moves: [Move] 
 // Runs the next slot in which anything can happen. Returns false if there's none.
 fn Network.step(edit self) -> Bool {
   claim @releases == old @releases
+  claim @leaves_the_gone_alone(old self)
+  claim @final_car_count() == (old self).final_car_count()
+  claim result or @moves_made == @moves.size
 
   @now = @next_busy_slot() else return false
   while @next_release() == @now {
@@ -167,7 +195,12 @@ fn Network.step(edit self) -> Bool {
     @released += 1
   }
 
-  while @next_move() == @now { @make_move() }
+  while @next_move() == @now {
+    invariant @leaves_the_gone_alone(old self)
+    invariant @final_car_count() == (old self).final_car_count()
+
+    @make_move()
+  }
 
   var contenders = List<CarId>()
   for id, turn in @turns {
@@ -176,6 +209,9 @@ fn Network.step(edit self) -> Bool {
 
   @rng.shuffle(edit contenders)
   for id in contenders {
+    invariant @leaves_the_gone_alone(old self)
+    invariant @final_car_count() == (old self).final_car_count()
+
     if @radio.is_clear(id, @now) { @give_turn(id) }
   }
 
@@ -192,6 +228,18 @@ fn Network.next_release(self) -> Slot? {
 fn Network.next_move(self) -> Slot? { @moves.get(@moves_made)?.slot }
 
 fn Network.make_move(edit self) {
+  // No car's holdings or spending change, and an arrival has neither.
+  claim every id, parked in @cars {
+    if id < old @cars.size {
+      parked.download == old @cars[id].download and parked.sent == old @cars[id].sent
+    } else {
+      parked.download is none and parked.sent == 0
+    }
+  }
+
+  claim @leaves_the_gone_alone(old self)
+  claim @final_car_count() == (old self).final_car_count()
+
   move = @moves[@moves_made]
   @moves_made += 1
   id = @radio.apply(move)
@@ -231,6 +279,10 @@ fn Network.is_transmitter_needed(self) -> Bool {
 }
 
 fn Network.run_transmitter(edit self) {
+  claim every id, parked in @cars {
+    identical(parked, old @cars[id]) or @radio.lot.is_in_front(@radio.conditions.front_rows, id)
+  }
+
   edit transmitter = @transmitter else panic("a version has been released")
   coded = transmitter.broadcast(edit @rng)
   listeners = @radio.send_from_transmitter(edit @rng)
@@ -248,6 +300,14 @@ fn Network.run_transmitter(edit self) {
 }
 
 fn Network.give_turn(edit self, sender: CarId) {
+  proved require @radio.lot.is_parked(sender)
+  claim identical(@radio.lot, old @radio.lot)
+  claim every id, parked in @cars {
+    identical(parked, old @cars[id])
+      or id == sender
+      or @radio.lot.are_in_range(@radio.conditions.range, sender, id)
+  }
+
   sent = @cars[sender].take_turn(@now, edit @rng)
   @turns[sender] = @cars[sender].next_turn()
   packet = sent else return
