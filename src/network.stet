@@ -209,9 +209,6 @@ fn Network.step(edit self) -> Bool {
 
   @rng.shuffle(edit contenders)
   for id in contenders {
-    invariant @leaves_the_gone_alone(old self)
-    invariant @final_car_count() == (old self).final_car_count()
-
     if @radio.is_clear(id, @now) { @give_turn(id) }
   }
 

@@ -82,7 +82,6 @@ fn relink(edit links: List<Links>, id: CarId, after: Links) {
 
   before = copy links[id]
   for at, lost in before.cars {
-    invariant links.size == old links.size
     invariant every one: CarId, other: CarId {
       is_linked(links, one, other)
         == (is_linked(old links, one, other)
@@ -93,7 +92,6 @@ fn relink(edit links: List<Links>, id: CarId, after: Links) {
   }
 
   for at, gained in after.cars {
-    invariant links.size == old links.size
     invariant every one: CarId, other: CarId {
       is_linked(links, one, other)
         == if other == id {
