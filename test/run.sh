@@ -28,6 +28,21 @@ expect_text 'Stranded cars: 0'
 ) || { echo "a stalled lot failed, or took longer than 5,000 cars did"; exit 1; }
 expect_text 'incomplete: 70 '
 
+# Every car moves into the bay that the one before it has left, with a long wait between moves.
+awk 'BEGIN {
+  to = "76 1"
+  for (row = 1; row <= 75; row++) for (bay = 1; row % 3 && bay <= 100; bay++) {
+    print 1000 * moved++, "move", row, bay, to
+    to = row " " bay
+  }
+}' > moves
+{ cat lot; echo '.'; } > roomy
+(
+  ulimit -t $((2 * seconds + 10))
+  "$PROGRAM" roomy large --moves moves > out
+) || { echo "moving 5,000 cars failed, or added more than seconds"; exit 1; }
+expect_text 'version 1: 5000 of 5000 cars'
+
 # The second version sets out while the first is still on its way.
 "$PROGRAM" lot first second --release-gap 100 > out
 expect_text 'version 2: 5000 of 5000 cars'
