@@ -41,38 +41,71 @@ It exits with 0 even if cars are stranded, with 2 for bad input, and with 3 if o
 grow with the number of cars times the update's size. A longer `--range` or a smaller `--block-size`
 raises both too: if those 5,000 cars all hear each other, it's about 20 seconds and 800 MB.
 
+## Moving cars
+`--moves FILE` lets cars arrive, move and leave during the run. Each line is blank, or one of:
+
+    SLOT arrive ROW BAY
+    SLOT leave ROW BAY
+    SLOT move ROW BAY NEWROW NEWBAY
+
+Rows and bays count from 1, and slots run from 0, the first release, to 4294967295. Lines take effect
+in order, at the start of their slot. This parks an updated car beside the 24 that were out of reach,
+and all 664 then decode:
+
+    echo '2000 move 1 1 13 60' > tmp/moves
+    tmp/main examples/port.txt tmp/v1 --moves tmp/moves
+
+A line is refused if it has any other form, has an earlier slot than the one before, names a bay that
+the layout doesn't draw, takes a car from an empty bay, or puts one in an occupied bay, even its own.
+Then nothing is simulated, and the message names the first such line.
+
+The report counts every car that was ever in the lot, the layout's first and then the arrivals, and
+names each by its last bay. The map shows the lot as it ends, and csv gains the columns `arrived` and
+`left`. Moving each of 5,000 cars once adds about a second, or about 10 if each has thousands in range.
+If they all hear each other and all leave, that adds about 40.
+
 ## Reading the report
-- A **slot** is the time that one packet takes. Times are for the cars that decoded.
+- A **slot** is the time that one packet takes. Times are for the cars that decoded, and count from
+  the release or the car's arrival, whichever is later.
 - A mixture is **useless** if no car stored it. It's **redundant** if some car heard it, and otherwise
   **unheard**.
-- A car is **stranded** if it ends without the last version. It's **out of reach** if no chain of
-  links leads to it, **never told** if one does but it never started on that version, and
-  **incomplete** if it started but didn't get enough mixtures.
+- A car is **stranded** if it ends without the last version. It has **left early** if it's gone.
+  Otherwise it's **incomplete** if it started on that version but didn't get enough mixtures, **never
+  told** if it didn't start though a chain of links leads to it, and **out of reach** if none does.
+  A chain begins at the transmitter or at a car that has started on that version, in the lot as it ends.
 
 Links and batteries aren't always enough. A car asks for a version only after it hears a neighbor that
 has some of it, and a car that has decoded says so just `--announcements` times. A car that misses all
 of those packets stays stranded with battery to spare, and so do the cars that depend on it. It's never
-told, and keeps any older version. But a car with no version at all starts on one if it overhears a
-request for it, so it ends incomplete without having asked. With 30 rows of one car, a 2,000-byte update
-and `--range 1 --car-loss 0.8 --seed 8`, 28 cars are never told. With `--announcements 40`, all 30 decode.
+told, and keeps any older version. But a car that has no version at all, and hasn't arrived or moved,
+starts on one if it overhears a request for it, so it ends incomplete without having asked. With 30 rows
+of one car, a 2,000-byte update and `--range 1 --car-loss 0.8 --seed 8`, 28 cars are never told. With
+`--announcements 40`, all 30 decode.
 
 ## How it works
 An update is cut into pages of 64 blocks, and a mixture combines blocks of one page. Every packet that
 a car sends reports exactly what it can derive of its first unfinished page. When the air is free, a
 car mixes something new for the neighbor that's furthest behind, and supposes that it arrived until
-that neighbor says otherwise.
+that neighbor says otherwise. A car that has just arrived or moved says at once what it has, even if
+that's nothing.
 
 src/car.stet has the rules that a car follows, src/page.stet the coding, and src/network.stet the
 simulation. NOTES.md has the smaller rules.
 
 ## What's proved, and what's tested
-Proved of a run, for every layout, list of updates and pattern of losses:
+Proved of a run, for every layout, list of updates, list of moves and pattern of losses:
 - A car is reported as decoded exactly when it holds all of the last version, and what it then decodes
-  is the last update, byte for byte. It's reported as incomplete exactly when it has started on that
-  version and holds less. Which of the other cars are never told, and which out of reach, is only tested.
+  is the last update, byte for byte. Any other has left early exactly when it's gone, and is incomplete
+  exactly when it's still there and has started on that version. Which of the rest are never told, and
+  which out of reach, is only tested.
 - Every mixture that a car holds or sends is made only of blocks of the update whose number it bears,
   and whatever a car decodes along the way is that update.
-- The outcome has an entry for every car, and the last version has as many times as there are decoded cars.
+- The outcome has one entry for each of the layout's cars and each arrival, and the last version has as
+  many times as there are decoded cars.
+- A car sends only while it's in the lot. Its packet changes only cars in range of where it then stands,
+  and the transmitter's only cars then in the front rows. Nothing changes in a car that has left.
+- A move changes nothing that any car holds or has spent, and an arrival has stored and spent nothing.
+- No bay holds two cars, and no car stands in two bays.
 - No car sends more packets than its budget, and each packet is counted once in its car's total. A car
   is reported at its battery limit exactly when that total is its budget.
 
@@ -83,24 +116,30 @@ Proved of each step that a car takes:
 - It can build a mixture once it has stored it, and it loses nothing that it could build before, until
   it starts on a newer version. It doesn't leave its version for a neighbor that has only asked for one.
 - Once it has asked, it always has another request planned, until it decodes or its budget is spent.
-- Each packet says truly that it has decoded, or else what it holds of its first unfinished page.
+  That holds if it's moved, but a car that has left gets no more turns.
+- When it arrives or is moved, it forgets its neighbors, and its next report is due at once.
+- Each packet says truly that it has no version, or has decoded, or else what it holds of its first
+  unfinished page.
 - It sends a mixture only if its record of some neighbor says that the neighbor can't build it.
   Afterwards none of its records says so.
 - A neighbor's report of the same version replaces the record of that neighbor, and a newer version
   clears all records. That the records are right in between is only tested.
 - Until it has decoded, it sends no mixture with the last tenth of its budget, rounded down.
 
-The proofs begin with the updates as lists of bytes, and end with the outcome that src/network.stet
-returns. They don't say that any car ever sends or decodes, or that a run ends without a panic.
+The proofs begin with the updates as lists of bytes and the moves as they were read, and end with the
+outcome that src/network.stet returns. They don't say that any car ever sends or decodes, or that a run
+ends without a panic.
 
 Checked at run time: each time that a car decodes, its bytes are compared with the update, though the
-proofs don't rely on that. The radio refuses a packet if the air isn't clear.
+proofs don't rely on that. The radio refuses a packet if the air isn't clear, and a move that the lot
+doesn't allow.
 
 Only tested:
-- With battery to spare, every car in reach decodes if cars lose no packets. With losses, every
-  car that asks decodes some version. The limit under "Reading the report" applies otherwise.
+- With battery to spare and no moves, every car in reach decodes if cars lose no packets. With losses,
+  every car that asks decodes some version. The limit under "Reading the report" applies otherwise.
 - The decoding times, the kinds of useless mixtures, the transmitter's count, and that each packet is
   delivered once. These are compared with a slow, plain run (src/plain_run.tests) on generated lots.
+- That each move is made in its slot, and the slots in which a car arrived and left.
 - When a car speaks, and which neighbor it serves first.
-- The radio, that a run ends, and that the same inputs give the same report.
-- Reading the layout, the update files and the options, and the report's text.
+- The radio's losses and sharing of slots, that a run ends, and that the same inputs give the same report.
+- Reading the layout, the update files, the moves and the options, and the report's text.
