@@ -1,7 +1,8 @@
 # Notes
 
 ## Open questions about the spec
-None.
+- May a lot start empty, now that cars can arrive? Here a layout with no cars is still refused, since
+  the ticket on moves doesn't name that rule.
 
 ## Rules that must always hold
 1. An update that a car decodes matches the original byte for byte.
@@ -50,6 +51,6 @@ None.
 - A car that has left does nothing more. Nobody is told that a neighbor has gone.
 - A run ends when the last move has been made and nobody has anything more to send. There's no time
   limit, so a loss rate just under 1 makes a long run.
-- An empty update is refused. So is a layout with no cars, even if some would arrive.
+- An empty update, or a layout with no cars, is refused.
 - In a file of moves, numbers are plain digits, and any number of spaces may stand around a word. A tab
   doesn't separate words. A layout draws a bay with `#`, `.` or a space, so a blank row has none.
