@@ -1,15 +1,16 @@
 # Notes
 
 ## Open questions about the spec
-- May a lot start empty, now that cars can arrive? Here a layout with no cars is still refused, since
-  the ticket on moves doesn't name that rule.
+- Is a car at its battery limit when it has something left, but too little for a mixture? Here it isn't,
+  since it can still report. So with a large `--mixture-cost`, cars can be stranded behind neighbors
+  that aren't counted as at their limit.
 
 ## Rules that must always hold
 1. An update that a car decodes matches the original byte for byte.
 2. A car stores a mixture only if it can't build it from those it holds, and it stores every such
    mixture of the version that it's collecting.
 3. Blocks from different versions are never mixed.
-4. No car exceeds its transmission budget.
+4. No car spends more than its transmission budget.
 5. A car sends a mixture only if a neighbor appears to lack it.
 6. A car that has begun to ask goes on asking until it decodes, its budget is spent or it leaves, even
    if a newer version overtakes the one that it began with.
@@ -18,6 +19,9 @@
 8. A car sends and hears only while it's in the lot, and only from the bay where it then stands.
 9. Moving never changes what a car holds or what it has spent.
 10. No bay ever holds two cars.
+11. What a car has spent is exactly `--mixture-cost` for each mixture that it sent, plus 1 for each of
+    its other packets.
+12. Without `--mixture-cost`, a mixture costs 1 and no report shows what was spent.
 
 ## Other rules
 - Packets are lost, each listener's by itself, but never damaged or forged.
@@ -28,7 +32,10 @@
 - The transmitter has its own frequency and no budget. It sends one mixture in each slot, and stops
   once the front rows have decoded, or when the next version is released. It resumes whenever a car
   that now stands in the front rows hasn't decoded the newest version released.
-- Every packet that a car sends counts against its budget, whether or not it has a mixture in it.
+- Every packet that a car sends counts against its budget, whether or not anybody hears or stores it.
+  Listening is free.
+- A car sends a mixture only if it can pay for all of it. One that can't still asks and announces as
+  usual, and doesn't otherwise answer requests. A cost above the budget is allowed, and then no car relays.
 - The budget is for a car's whole stay, and not for each version. A car that gets no answer spends all
   of it on asking.
 - A car drops an old version as soon as it hears the transmitter, or a neighbor, that has some of a newer.
@@ -37,10 +44,11 @@
   version asks for the newer one at once.
 - A car that has started collecting and stops getting mixtures asks again after 32 slots, and then at
   doubling gaps of up to 512.
-- Until it has decoded, a car keeps the last tenth of its budget for asking, and relays nothing with it.
+- Until it has decoded, a car keeps the last tenth of its budget for asking, and sends no mixture that
+  would take any of it.
 - A car that has decoded says so in `--announcements` packets, and after that only answers requests,
   until it's moved.
-- A car at its battery limit still listens, and may still decode.
+- A car is at its battery limit once it has spent all of its budget. It still listens, and may still decode.
 - A car remembers 64 neighbors. One that it forgets is remembered again when it next asks.
 - A car that has just arrived or moved forgets its neighbors. Battery permitting, it speaks as soon as
   the air is free, and its gaps begin again at 32 slots. If it has decoded, it makes its announcements
@@ -51,6 +59,6 @@
 - A car that has left does nothing more. Nobody is told that a neighbor has gone.
 - A run ends when the last move has been made and nobody has anything more to send. There's no time
   limit, so a loss rate just under 1 makes a long run.
-- An empty update, or a layout with no cars, is refused.
+- An empty update is refused. So is a layout with no cars, even if some would arrive.
 - In a file of moves, numbers are plain digits, and any number of spaces may stand around a word. A tab
   doesn't separate words. A layout draws a bay with `#`, `.` or a space, so a blank row has none.
