@@ -24,7 +24,7 @@ pub type Packet {
 pub type Car {
   pub readonly id: CarId,
   pub readonly budget: Size,
-  pub readonly sent: Size,
+  pub readonly spent: Size,
   pub readonly download: Download?,
   neighbors: Neighbors,
   timer: Timer,
@@ -33,7 +33,7 @@ pub type Car {
   has_news: Bool,   // It has heard something since it last found nothing to offer.
   has_moved: Bool,  // It has arrived or been moved, and wasn't just there from the start.
 }
-  claim @sent <= @budget
+  claim @spent <= @budget
 
   // A car never gives up, whatever it hears. Other cars may be waiting for it.
   claim every pub method {
@@ -98,13 +98,13 @@ pub spec fn Car.follows(self, before: Car, heard: Manifest, has_stored: Bool) ->
 }
 
 pub fn Car.new(id: CarId, budget: Size, announcements: Size) -> Car {
-  claim result.sent == 0 and result.budget == budget and result.download is none
+  claim result.spent == 0 and result.budget == budget and result.download is none
   claim every release: Release { result.agrees_with(release) }
 
   Car {
     id,
     budget,
-    sent: 0,
+    spent: 0,
     download: none,
     neighbors: Neighbors.new(),
     timer: Timer.stopped(),
@@ -117,7 +117,7 @@ pub fn Car.new(id: CarId, budget: Size, announcements: Size) -> Car {
 
 // The car has just arrived or been moved, so its neighbors are new, and have yet to hear from it.
 pub fn Car.settle_in(edit self, now: Slot) {
-  claim @download == old @download and @sent == old @sent and @budget == old @budget
+  claim @download == old @download and @spent == old @spent and @budget == old @budget
   claim @neighbors.needs.size == 0 and @timer.is_due(now)
 
   @has_moved = true
@@ -155,7 +155,7 @@ pub fn Car.hear_mixture(edit self, coded: Coded, now: Slot) -> Bool {
     @neighbors.needs.size == 0
   }
 
-  claim @sent == old @sent and @budget == old @budget
+  claim @spent == old @spent and @budget == old @budget
   claim every release: Release {
     if (old self).agrees_with(release) and coded.agrees_with(release) { @agrees_with(release) }
   }
@@ -210,7 +210,7 @@ pub fn Car.hear(edit self, packet: Packet, now: Slot) -> Bool {
     every id, _ in @neighbors.needs { id == packet.sender }
   }
 
-  claim @sent == old @sent and @budget == old @budget
+  claim @spent == old @spent and @budget == old @budget
   claim every release: Release {
     if (old self).agrees_with(release) and packet.agrees_with(release) { @agrees_with(release) }
   }
@@ -261,7 +261,7 @@ fn Car.hear_of(edit self, manifest: Manifest, now: Slot) {
     if coded.manifest == manifest { @is_missing(coded) == (old self).is_missing(coded) }
   }
 
-  claim @sent == old @sent and @budget == old @budget
+  claim @spent == old @spent and @budget == old @budget
   claim every release: Release {
     if (old self).agrees_with(release) and manifest.agrees_with(release) { @agrees_with(release) }
   }
@@ -276,20 +276,20 @@ fn Car.hear_of(edit self, manifest: Manifest, now: Slot) {
 
 fn Car.may_relay(self) -> Bool {
   reserve = if @has_decoded() { 0 } else { @budget / reserve_share }
-  @budget - @sent > reserve
+  @budget - @spent > reserve
 }
 
 // When it next wants the channel, if it hears nothing more. That may have passed already.
 pub fn Car.next_turn(self) -> Slot? {
-  claim if @is_taking_part() and not @has_decoded() and @sent < @budget { result is not none }
+  claim if @is_taking_part() and not @has_decoded() and @spent < @budget { result is not none }
 
-  if @sent == @budget { none } else if @has_news and @may_relay() { 0 } else { @timer.due }
+  if @spent == @budget { none } else if @has_news and @may_relay() { 0 } else { @timer.due }
 }
 
 // The channel is free, so the car may send one packet.
 pub fn Car.take_turn(edit self, now: Slot, edit rng: Rng) -> Packet? {
   // Every packet is paid for.
-  claim @budget == old @budget and @sent == old @sent + if result is none { 0 } else { 1 }
+  claim @budget == old @budget and @spent == old @spent + if result is none { 0 } else { 1 }
 
   // A mixture is one that its target appeared to lack, and afterwards no neighbor appears to.
   claim if result is some(packet) and packet.offer is some(offer) {
@@ -300,7 +300,7 @@ pub fn Car.take_turn(edit self, now: Slot, edit rng: Rng) -> Packet? {
   }
 
   // Until it has decoded, it relays nothing with the last tenth of its budget.
-  claim if result?.offer is not none and not @has_decoded() { @budget - @sent >= @budget / 10 }
+  claim if result?.offer is not none and not @has_decoded() { @budget - @spent >= @budget / 10 }
 
   claim if result is some(packet) { packet.reports_truly(self) }
   claim if result is not none and @download is not none { @is_taking_part() }
@@ -309,7 +309,7 @@ pub fn Car.take_turn(edit self, now: Slot, edit rng: Rng) -> Packet? {
     if (old self).agrees_with(release) and result is some(packet) { packet.agrees_with(release) }
   }
 
-  if @sent == @budget { return none }
+  if @spent == @budget { return none }
   var offer: Offer? = none
   if @download is some(download)
       and @may_relay()
@@ -332,6 +332,6 @@ pub fn Car.take_turn(edit self, now: Slot, edit rng: Rng) -> Packet? {
     if @announced >= @announcements { @timer = Timer.stopped() }
   }
 
-  @sent += 1
+  @spent += 1
   Packet { sender: @id, manifest: @download?.manifest, need, offer }
 }

@@ -83,7 +83,7 @@ test "a car that can't decode yet keeps a tenth of its budget for asking" {
     if giver.next_turn() is not none and giver.speak(round * 1000).offer is not none { offers += 1 }
   }
 
-  expect offers == 18 and giver.sent == 20
+  expect offers == 18 and giver.spent == 20
 }
 
 test "a car with no budget still listens" {

@@ -65,7 +65,7 @@ pub type Network {
   // Every packet that a car has sent is counted.
   claim @traffic.size == @cars.size
   claim every id, parked in @cars {
-    parked.budget == @settings.budget and parked.sent == @traffic[id].total()
+    parked.budget == @settings.budget and parked.spent == @traffic[id].total()
   }
 
   // A car has a time exactly when it has decoded the last version.
@@ -228,9 +228,9 @@ fn Network.make_move(edit self) {
   // No car's holdings or spending change, and an arrival has neither.
   claim every id, parked in @cars {
     if id < old @cars.size {
-      parked.download == old @cars[id].download and parked.sent == old @cars[id].sent
+      parked.download == old @cars[id].download and parked.spent == old @cars[id].spent
     } else {
-      parked.download is none and parked.sent == 0
+      parked.download is none and parked.spent == 0
     }
   }
 
@@ -364,7 +364,7 @@ fn Network.outcome(self) -> Outcome {
   cars = List.filled_by(@cars.size, id => CarOutcome {
     fate: @fate(id, reachable[id]),
     traffic: @traffic[id],
-    is_spent: @cars[id].sent == @cars[id].budget,
+    is_spent: @cars[id].spent == @cars[id].budget,
   })
 
   Outcome {

@@ -142,8 +142,8 @@ test "in any lot, the outcome agrees with the cars, and none overspends" (scene:
   reachable = network.radio.reachable()
   latest = network.releases[network.releases.size - 1]
   for id, parked in network.cars {
-    expect outcome.cars[id].traffic.total() == parked.sent
-    expect parked.sent <= scene.budget
+    expect outcome.cars[id].traffic.total() == parked.spent
+    expect parked.spent <= scene.budget
     expect (outcome.cars[id].fate is :decoded(_))
       == (parked.version() == latest.version and parked.decoded() == latest.bytes)
     expect reachable[id] or parked.version() is none
@@ -152,7 +152,7 @@ test "in any lot, the outcome agrees with the cars, and none overspends" (scene:
     if parked.download is some(download)
         and not download.is_complete()
         and download.pages.any(held => held.span.rank() > 0) {
-      expect parked.sent == scene.budget
+      expect parked.spent == scene.budget
     }
   }
 
@@ -190,7 +190,7 @@ test "with battery to spare, every car that asks ends with some version" (
   settings = Settings { ..settings_with(loss: 0.5, seed: seed), announcements, release_gap }
   var network = Network.new(lot.parse("#\n".repeat(12)), updates, settings)
   while network.step() {}
-  expect network.cars.all(parked => parked.has_decoded() or parked.sent == 0)
+  expect network.cars.all(parked => parked.has_decoded() or parked.spent == 0)
 }
 
 test "every car decodes in a lot where each has more neighbors than it can remember" {
@@ -220,12 +220,12 @@ test "with any moves and no loss, a car with battery decodes if a neighbor with 
   var network = Network.new(parked, updates[..1], settings, scene.moves(parked))
   while network.step() {}
   for id, car in network.cars {
-    if not network.radio.lot.is_parked(id) or car.sent == car.budget or car.has_decoded() {
+    if not network.radio.lot.is_parked(id) or car.spent == car.budget or car.has_decoded() {
       continue
     }
 
     for other in network.radio.lot.within(settings.conditions.range, id) {
-      expect not network.cars[other].has_decoded() or network.cars[other].sent == car.budget
+      expect not network.cars[other].has_decoded() or network.cars[other].spent == car.budget
     }
   }
 }
