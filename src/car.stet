@@ -8,6 +8,9 @@ import ./update { Coded, Download, Manifest, Release, Version }
 // Until it has decoded, a car keeps one part in this many of its budget for asking.
 const reserve_share = 10
 
+// What a packet with a mixture in it takes from its sender's budget. Any other takes 1.
+pub type MixtureCost = Int where 1 <= it <= 1_000_000
+
 // A mixture, and the neighbor that it was chosen for. Any car that hears it may keep it.
 pub data Offer { target: CarId, coded: Coded }
 
@@ -24,6 +27,7 @@ pub type Packet {
 pub type Car {
   pub readonly id: CarId,
   pub readonly budget: Size,
+  pub readonly mixture_cost: MixtureCost,
   pub readonly spent: Size,
   pub readonly download: Download?,
   neighbors: Neighbors,
@@ -97,13 +101,15 @@ pub spec fn Car.follows(self, before: Car, heard: Manifest, has_stored: Bool) ->
   }
 }
 
-pub fn Car.new(id: CarId, budget: Size, announcements: Size) -> Car {
+pub fn Car.new(id: CarId, budget: Size, announcements: Size, mixture_cost: MixtureCost = 1) -> Car {
   claim result.spent == 0 and result.budget == budget and result.download is none
+  claim result.mixture_cost == mixture_cost
   claim every release: Release { result.agrees_with(release) }
 
   Car {
     id,
     budget,
+    mixture_cost,
     spent: 0,
     download: none,
     neighbors: Neighbors.new(),
@@ -274,9 +280,10 @@ fn Car.hear_of(edit self, manifest: Manifest, now: Slot) {
   @announced = 0
 }
 
+// It can pay for all of a mixture without touching its reserve.
 fn Car.may_relay(self) -> Bool {
   reserve = if @has_decoded() { 0 } else { @budget / reserve_share }
-  @budget - @spent > reserve
+  @budget - @spent - @mixture_cost >= reserve
 }
 
 // When it next wants the channel, if it hears nothing more. That may have passed already.
@@ -289,7 +296,9 @@ pub fn Car.next_turn(self) -> Slot? {
 // The channel is free, so the car may send one packet.
 pub fn Car.take_turn(edit self, now: Slot, edit rng: Rng) -> Packet? {
   // Every packet is paid for.
-  claim @budget == old @budget and @spent == old @spent + if result is none { 0 } else { 1 }
+  claim @budget == old @budget and @mixture_cost == old @mixture_cost
+  claim @spent - old @spent
+    == if result is none { 0 } else if result?.offer is none { 1 } else { @mixture_cost }
 
   // A mixture is one that its target appeared to lack, and afterwards no neighbor appears to.
   claim if result is some(packet) and packet.offer is some(offer) {
@@ -332,6 +341,6 @@ pub fn Car.take_turn(edit self, now: Slot, edit rng: Rng) -> Packet? {
     if @announced >= @announcements { @timer = Timer.stopped() }
   }
 
-  @spent += 1
+  @spent += if offer is none { 1 } else { @mixture_cost }
   Packet { sender: @id, manifest: @download?.manifest, need, offer }
 }

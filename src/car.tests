@@ -5,8 +5,14 @@ fn source_of(version: Version, text: Str) -> Download {
 }
 
 // A car that has heard these recipes of the first page from the transmitter.
-fn car_with(id: CarId, source: Download, recipes: [u64], budget: Size = 100) -> Car {
-  var car = Car.new(id, budget, 3)
+fn car_with(
+  id: CarId,
+  source: Download,
+  recipes: [u64],
+  budget: Size = 100,
+  mixture_cost: MixtureCost = 1,
+) -> Car {
+  var car = Car.new(id, budget, 3, mixture_cost)
   for recipe in recipes { _ = car.hear_mixture(source.mix(0, recipe), 0) }
   car
 }
@@ -84,6 +90,43 @@ test "a car that can't decode yet keeps a tenth of its budget for asking" {
   }
 
   expect offers == 18 and giver.spent == 20
+}
+
+// Asks a car for a mixture again and again, and lists what it has spent after each that it sends.
+fn Car.answer_requests(edit self, source: Download) -> List<Size> {
+  var taker = car_with(9, source, [2]), rng = random.new(1), totals = List<Size>()
+  request = taker.speak()
+  loop {
+    _ = @hear(request, 0)
+    if @take_turn(0, edit rng)?.offer is none { return totals }
+    totals.push(@spent)
+  }
+}
+
+test "a car that has decoded sends just the mixtures that it can pay for in full" {
+  source = source_of(1, "ab")
+  var giver = car_with(0, source, [1, 2], budget: each(21..=27), mixture_cost: 7)
+  expect giver.answer_requests(source) == [7, 14, 21]
+  expect giver.next_turn() is none and giver.spent == 21
+}
+
+test "no part of a mixture's cost comes from the tenth that's kept for asking" {
+  source = source_of(1, "abc")
+  var exact = car_with(0, source, [1], budget: 20, mixture_cost: 6)
+  expect exact.answer_requests(source) == [6, 12, 18]
+
+  var short = car_with(0, source, [1], budget: 20, mixture_cost: 5)
+  expect short.answer_requests(source) == [5, 10, 15]
+  expect short.talk_alone().size == 5 and short.spent == 20
+}
+
+test "a car that can't pay for any mixture still announces, and wants no turn to answer in" {
+  source = source_of(1, "ab")
+  var giver = car_with(0, source, [1, 2], mixture_cost: each(101, 1_000_000))
+  var taker = car_with(1, source, [2])
+  expect giver.talk_alone() == [0, 32, 96] and giver.spent == 3
+  _ = giver.hear(taker.speak(200), 200)
+  expect giver.next_turn() is none
 }
 
 test "a car with no budget still listens" {

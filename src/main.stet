@@ -49,6 +49,7 @@ fn Options.settings(self) -> Settings {
     },
     block_size: @block_size,
     budget: @budget,
+    mixture_cost: 1,
     announcements: @announcements,
     release_gap: @release_gap,
     seed: @seed,

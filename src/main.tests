@@ -60,6 +60,7 @@ test "the files, in their order, and the options' exact values are what's simula
     conditions: Conditions { front_rows: 3, transmitter_loss: 0.3, range: 1.5, car_loss: 0.4 },
     block_size: 5,
     budget: 70,
+    mixture_cost: 1,
     announcements: 4,
     release_gap: 90,
     seed: 6,

@@ -1,7 +1,7 @@
 // Runs the transmitter and every car, slot by slot, until the last move has been made and nobody
 // has anything more to send.
 import random { Rng }
-import ./car { Car }
+import ./car { Car, MixtureCost }
 import ./lot { Lot, Move }
 import ./neighbors { CarId }
 import ./outcome { CarOutcome, Fate, Outcome, Traffic }
@@ -16,10 +16,13 @@ pub data Settings {
   conditions: Conditions,
   block_size: ByteCount,
   budget: Size,
+  mixture_cost: MixtureCost,
   announcements: Size,
   release_gap: u32,  // The slots from one version's release to the next.
   seed: Int,
 }
+
+fn Settings.new_car(self, id: CarId) -> Car { Car.new(id, @budget, @announcements, @mixture_cost) }
 
 pub type Network {
   settings: Settings,
@@ -62,10 +65,12 @@ pub type Network {
   claim @moves_made <= @moves.size
   claim identical(@radio.conditions, @settings.conditions)
 
-  // Every packet that a car has sent is counted.
+  // Every packet that a car has sent is counted, and paid for.
   claim @traffic.size == @cars.size
   claim every id, parked in @cars {
-    parked.budget == @settings.budget and parked.spent == @traffic[id].total()
+    parked.budget == @settings.budget
+      and parked.mixture_cost == @settings.mixture_cost
+      and parked.spent == @settings.mixture_cost * @traffic[id].mixtures() + @traffic[id].reports
   }
 
   // A car has a time exactly when it has decoded the last version.
@@ -108,9 +113,15 @@ pub fn run(lot: Lot, updates: [List<u8>], settings: Settings, moves: [Move] = []
   claim result.cars.size == lot.spots.size + moves.count(move => move.action is :arrive(_))
   claim result.cars.size == result.lot.spots.size
   claim every each_car in result.cars { each_car.traffic.total() <= settings.budget }
+
+  // A car has spent the cost of each of its mixtures and 1 for each report, and no more than it
+  // had.
   claim every each_car in result.cars {
-    each_car.is_spent == (each_car.traffic.total() == settings.budget)
+    each_car.spent == settings.mixture_cost * each_car.traffic.mixtures() + each_car.traffic.reports
   }
+
+  claim every each_car in result.cars { each_car.spent <= settings.budget }
+  claim every each_car in result.cars { each_car.is_spent == (each_car.spent == settings.budget) }
 
   // All that a car holds was mixed from the one update whose number it bears.
   claim result.downloads.size == result.cars.size
@@ -171,7 +182,7 @@ fn Network.new(lot: Lot, updates: [List<u8>], settings: Settings, moves: [Move] 
     moves,
     moves_made: 0,
     transmitter: none,
-    cars: List.filled_by(car_count, id => Car.new(id, settings.budget, settings.announcements)),
+    cars: List.filled_by(car_count, id => settings.new_car(id)),
     radio: Radio.new(lot, settings.conditions),
     rng: random.new(settings.seed),
     now: 0,
@@ -246,7 +257,7 @@ fn Network.make_move(edit self) {
   }
 
   if move.action is :arrive(_) {
-    @cars.push(Car.new(id, @settings.budget, @settings.announcements))
+    @cars.push(@settings.new_car(id))
     @turns.push(none)
     @traffic.push(Traffic {})
     @timesheet.add_car(@now)
@@ -364,6 +375,7 @@ fn Network.outcome(self) -> Outcome {
   cars = List.filled_by(@cars.size, id => CarOutcome {
     fate: @fate(id, reachable[id]),
     traffic: @traffic[id],
+    spent: @cars[id].spent,
     is_spent: @cars[id].spent == @cars[id].budget,
   })
 

@@ -9,6 +9,7 @@ fn settings_with(budget: Size = 10_000, loss: Loss = 0.0, seed: Int = 1) -> Sett
     conditions: Conditions { front_rows: 1, transmitter_loss: loss, range: 1.5, car_loss: loss },
     block_size: 2,
     budget,
+    mixture_cost: 1,
     announcements: 8,
     release_gap: 0,
     seed,
@@ -50,6 +51,14 @@ test "a car is stranded by a gap, by silent neighbors, or by batteries that run 
   expect outcome.cars.map(each_car => each_car.is_spent) == [true, true, false]
 }
 
+test "a costly mixture can strand a car, though its neighbor isn't at its battery limit" {
+  settings = Settings { ..settings_with(budget: 30), mixture_cost: 20, announcements: 2 }
+  outcome = run(lot.parse("#\n#"), [bytes_of(4)], settings)
+  expect fates(outcome)[1] == :incomplete
+  expect outcome.cars[0].traffic.mixtures() == 1
+  expect outcome.cars.map(each_car => each_car.is_spent) == [false, true]
+}
+
 test "a run ends even if every packet is lost" {
   outcome = run(lot.parse("#\n#"), [bytes_of(9)], settings_with(loss: 1.0))
   expect fates(outcome) == [Fate.out_of_reach, Fate.out_of_reach]
@@ -75,6 +84,7 @@ test "each version is its own file, and is timed from its own release" {
 type Side = Int where 1 <= it <= 5
 type UpdateSize = Int where 1 <= it <= 150
 type Tenths = Int where 0 <= it <= 10
+type SmallCost = Int where 1 <= it <= 20
 
 data Scene {
   rows: Side,
@@ -82,6 +92,7 @@ data Scene {
   first_size: UpdateSize,
   later_sizes: [UpdateSize?; 2],
   budget: u8,
+  mixture_cost: SmallCost?,
   release_gap: u8,
   transmitter_loss: Tenths,
   car_loss: Tenths,
@@ -110,7 +121,11 @@ fn Scene.inputs(self) -> (Lot, List<List<u8>>, Settings) {
     car_loss: F64(@car_loss) / 10.0,
   }
 
-  settings = settings_with(budget: @budget, seed: @seed)
+  settings = Settings {
+    ..settings_with(budget: @budget, seed: @seed),
+    mixture_cost: @mixture_cost else 1,
+  }
+
   (lot.parse(layout), updates, Settings { ..settings, conditions, release_gap: @release_gap })
 }
 
@@ -142,7 +157,9 @@ test "in any lot, the outcome agrees with the cars, and none overspends" (scene:
   reachable = network.radio.reachable()
   latest = network.releases[network.releases.size - 1]
   for id, parked in network.cars {
-    expect outcome.cars[id].traffic.total() == parked.spent
+    traffic = outcome.cars[id].traffic
+    expect (scene.mixture_cost else 1) * traffic.mixtures() + traffic.reports == parked.spent
+    expect outcome.cars[id].spent == parked.spent
     expect parked.spent <= scene.budget
     expect (outcome.cars[id].fate is :decoded(_))
       == (parked.version() == latest.version and parked.decoded() == latest.bytes)
@@ -167,13 +184,14 @@ test "in any lot, the outcome agrees with the cars, and none overspends" (scene:
 
 test "with battery to spare and no loss between cars, every car in reach decodes" (scene: Scene) {
   (parked, updates, settings) = Scene { ..scene, car_loss: 0 }.inputs()
-  outcome = run(parked, updates, Settings { ..settings, budget: 100_000 })
+  outcome = run(parked, updates, Settings { ..settings, budget: 100_000 * settings.mixture_cost })
   expect fates(outcome).all(fate => fate is :decoded(_) | :out_of_reach)
 }
 
 test "with battery to spare and one version, every car that asks decodes" (scene: Scene) {
   (parked, updates, settings) = scene.inputs()
-  outcome = run(parked, updates[..1], Settings { ..settings, budget: 100_000 })
+  outcome =
+    run(parked, updates[..1], Settings { ..settings, budget: 100_000 * settings.mixture_cost })
   expect outcome.cars.all(each_car => each_car.fate is :decoded(_) or each_car.traffic.total() == 0)
 }
 
@@ -225,7 +243,8 @@ test "with any moves and no loss, a car with battery decodes if a neighbor with 
     }
 
     for other in network.radio.lot.within(settings.conditions.range, id) {
-      expect not network.cars[other].has_decoded() or network.cars[other].spent == car.budget
+      neighbor = network.cars[other]
+      expect not neighbor.has_decoded() or neighbor.budget - neighbor.spent < settings.mixture_cost
     }
   }
 }

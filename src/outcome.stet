@@ -16,7 +16,8 @@ pub data Traffic {
   early: Size = 0,    // How many of the mixtures were sent before their sender had decoded.
 }
 
-pub data CarOutcome { fate: Fate, traffic: Traffic, is_spent: Bool }
+// `spent` is what the car took from its budget, and `is_spent` says that this was all of it.
+pub data CarOutcome { fate: Fate, traffic: Traffic, spent: Size, is_spent: Bool }
 
 pub data Outcome {
   lot: Lot,  // As it ends.

@@ -36,7 +36,7 @@ pub fn plain_run(lot: Lot, updates: [List<u8>], settings: Settings, moves: [Move
     lot,
     cars: List.filled_by(
       lot.spots.size,
-      id => Car.new(id, settings.budget, settings.announcements),
+      id => Car.new(id, settings.budget, settings.announcements, settings.mixture_cost),
     ),
     radio: Radio.new(lot, settings.conditions),
     rng: random.new(settings.seed),
@@ -74,7 +74,7 @@ fn World.make(edit self, move: Move, settings: Settings) {
   @radio = Radio.new(@lot, settings.conditions)
   match move.action {
     :arrive(_) => {
-      @cars.push(Car.new(id, settings.budget, settings.announcements))
+      @cars.push(Car.new(id, settings.budget, settings.announcements, settings.mixture_cost))
       @cars[id].settle_in(@now)
     }
     :move(_, _) => @cars[id].settle_in(@now)
@@ -179,6 +179,11 @@ fn World.traffic_of(self, sender: CarId?) -> Traffic {
   }
 }
 
+fn World.spent_by(self, id: CarId, settings: Settings) -> Size {
+  sent = @transmissions.filter(each_one => each_one.sender == id)
+  sent.sum(each_one => if each_one.kind == :report { 1 } else { Int(settings.mixture_cost) })
+}
+
 fn World.outcome(self, is_reachable: [Bool], settings: Settings) -> Outcome {
   var fates: List<Fate> = is_reachable.map(it_is => if it_is { :never_told } else { :out_of_reach })
   for id, parked in @cars {
@@ -199,7 +204,8 @@ fn World.outcome(self, is_reachable: [Bool], settings: Settings) -> Outcome {
   cars = List.filled_by(@cars.size, id => CarOutcome {
     fate: fates[id],
     traffic: @traffic_of(id),
-    is_spent: @transmissions.count(each_one => each_one.sender == id) == settings.budget,
+    spent: @spent_by(id, settings),
+    is_spent: @spent_by(id, settings) == settings.budget,
   })
 
   Outcome { lot: @lot, cars, transmitter: @traffic_of(none), decoding_times }

@@ -6,11 +6,16 @@ fn sample_outcome() -> Outcome {
   Outcome {
     lot: lot.parse("#.#\n##\n\n #"),
     cars: [
-      CarOutcome { fate: :decoded(10), traffic: busy, is_spent: true },
-      CarOutcome { fate: :decoded(50), traffic: Traffic { ..busy, reports: 1 }, is_spent: false },
-      CarOutcome { fate: :incomplete, traffic: Traffic { reports: 3 }, is_spent: false },
-      CarOutcome { fate: :never_told, traffic: Traffic {}, is_spent: false },
-      CarOutcome { fate: :out_of_reach, traffic: Traffic {}, is_spent: false },
+      CarOutcome { fate: :decoded(10), traffic: busy, spent: 43, is_spent: true },
+      CarOutcome {
+        fate: :decoded(50),
+        traffic: Traffic { ..busy, reports: 1 },
+        spent: 40,
+        is_spent: false,
+      },
+      CarOutcome { fate: :incomplete, traffic: Traffic { reports: 3 }, spent: 3, is_spent: false },
+      CarOutcome { fate: :never_told, traffic: Traffic {}, spent: 0, is_spent: false },
+      CarOutcome { fate: :out_of_reach, traffic: Traffic {}, spent: 0, is_spent: false },
     ],
     transmitter: Traffic { useful: 8, redundant: 3, unheard: 2 },
     decoding_times: [[], [10, 50]],
@@ -73,7 +78,7 @@ test "the CSV has a line for each car" {
 fn outcome_of(fates: [Fate]) -> Outcome {
   Outcome {
     lot: lot.parse("#".repeat(fates.size)),
-    cars: fates.map(fate => CarOutcome { fate, traffic: Traffic {}, is_spent: false }),
+    cars: fates.map(fate => CarOutcome { fate, traffic: Traffic {}, spent: 0, is_spent: false }),
     transmitter: Traffic {},
     decoding_times: [fates.filter_map(fate => fate.time()).sorted()],
   }
