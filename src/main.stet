@@ -3,6 +3,7 @@
 // Reads the layout, the updates and any moves, runs the simulation and prints its report.
 import cli
 import io
+import ./car { MixtureCost }
 import ./lot { LayoutError, Lot, Move, Range }
 import ./moves { BadLine }
 import ./network { Settings }
@@ -19,11 +20,13 @@ data Options {
   updates: UpdateFiles,  // a file for each version, oldest first
   // a line for each move: SLOT arrive|leave ROW BAY, or SLOT move ROW BAY NEWROW NEWBAY
   moves: cli.File?,
-  front_rows: Size = 2,                  // how many rows can hear the transmitter
-  range: Range = 2.5,                    // how far a car can be heard, in bays
-  transmitter_loss: Loss = 0.1,          // the chance of missing a packet from the transmitter
-  car_loss: Loss = 0.2,                  // the chance of missing a packet from a car
-  budget: Size = 500,                    // how many packets each car may send
+  front_rows: Size = 2,          // how many rows can hear the transmitter
+  range: Range = 2.5,            // how far a car can be heard, in bays
+  transmitter_loss: Loss = 0.1,  // the chance of missing a packet from the transmitter
+  car_loss: Loss = 0.2,          // the chance of missing a packet from a car
+  budget: Size = 500,            // how much each car may spend on packets
+  // what a packet with a mixture costs a car, where others cost 1; also reports what was spent
+  mixture_cost: MixtureCost?,
   block_size: ByteCount = 256,           // the bytes in a block
   announcements: AnnouncementCount = 8,  // how many times a car says that it has decoded
   release_gap: u32 = 1000,               // the slots from one version to the next
@@ -49,7 +52,7 @@ fn Options.settings(self) -> Settings {
     },
     block_size: @block_size,
     budget: @budget,
-    mixture_cost: 1,
+    mixture_cost: @mixture_cost else 1,
     announcements: @announcements,
     release_gap: @release_gap,
     seed: @seed,
@@ -73,7 +76,12 @@ fn simulate_lot(options: Options) -> Text {
   for file in options.updates { updates.push(read_update(file)) }
   planned = if options.moves is some(file) { read_moves(file, parked) } else { [] }
   outcome = network.run(parked, updates, options.settings(), planned)
-  report.render(options.format, outcome, has_moves: options.moves is not none)
+  report.render(
+    options.format,
+    outcome,
+    has_moves: options.moves is not none,
+    has_cost: options.mixture_cost is not none,
+  )
 }
 
 fn main() -> u8 {

@@ -55,12 +55,13 @@ test "each option reaches the simulation" with scenarios {
 test "the files, in their order, and the options' exact values are what's simulated"
     with scenarios {
   layout = "####\n".repeat(8)
+  cost: MixtureCost? = each(none, 3)
   (first, second) = ("a".repeat(20), "b".repeat(200))
   settings = Settings {
     conditions: Conditions { front_rows: 3, transmitter_loss: 0.3, range: 1.5, car_loss: 0.4 },
     block_size: 5,
     budget: 70,
-    mixture_cost: 1,
+    mixture_cost: cost else 1,
     announcements: 4,
     release_gap: 90,
     seed: 6,
@@ -70,13 +71,14 @@ test "the files, in their order, and the options' exact values are what's simula
   outcome = network.run(parked, [copy first.bytes, copy second.bytes], settings)
   options = "--front-rows 3 --transmitter-loss 0.3 --range 1.5 --car-loss 0.4 --block-size 5"
     + " --budget 70 --announcements 4 --release-gap 90 --seed 6"
+    + if cost is some(given) { " --mixture-cost {given}" } else { "" }
   format = each(report.Format.all)
   with_tool(() => {
     scenarios.write_file("lot", layout)
     scenarios.write_file("first", first)
     scenarios.write_file("second", second)
     expect run_command("lot first second {options} --format {format.name}")
-      == CommandResult { stdout: report.render(format, outcome) }
+      == CommandResult { stdout: report.render(format, outcome, has_cost: cost is not none) }
   })
 }
 
@@ -137,13 +139,15 @@ test "a request for a newer version doesn't leave cars asking for the older in v
 }
 
 // Runs a lossless lot with one front row, where a car hears only those right beside it.
-fn run_moves(layout: Str, file: Str, arguments: Str) -> CommandResult {
+fn run_lossless(layout: Str, arguments: Str) -> CommandResult {
   scenarios.write_file("lot", layout)
-  scenarios.write_file("moves", file)
   scenarios.write_file("v2", "b")
-  run_command(
-    "lot {arguments} --moves moves --front-rows 1 --range 1 --transmitter-loss 0 --car-loss 0"
-  )
+  run_command("lot {arguments} --front-rows 1 --range 1 --transmitter-loss 0 --car-loss 0")
+}
+
+fn run_moves(layout: Str, file: Str, arguments: Str) -> CommandResult {
+  scenarios.write_file("moves", file)
+  run_lossless(layout, "{arguments} --moves moves")
 }
 
 test "an updated car that's parked beside a stranded one updates it" with scenarios {
@@ -330,5 +334,155 @@ test "a bad file of moves is refused, by its name and its first bad line" with s
         + " with slots from 0 to 4294967295, and rows and bays from 1"
     )
     expect run_command("line v1 --moves nowhere") == refusal("\"nowhere\": no such file or folder")
+  })
+}
+
+test "a mixture's cost is in what a car spent, and not in the counts of packets" with scenarios {
+  expected = """
+    Decoding times, in slots from each release
+      version 1: 2 of 2 cars; first 1, median 1, 90% 4, last 4
+
+    Transmissions
+      transmitter: 1 mixtures, 0 useless (0 redundant, 0 unheard)
+      cars: 1 mixtures, 0 useless (0 redundant, 0 unheard)
+      mixtures sent before decoding: 0
+      reports with no mixture: 4
+      most from one car: 3
+      most spent by one car: 6
+      cars at their battery limit: 0
+
+    Stranded cars: 0
+
+    """
+
+  with_tool(() => {
+    expect run_lossless("#\n#\n", "v1 --announcements 2 --mixture-cost 5")
+      == CommandResult { stdout: expected }
+  })
+}
+
+test "a cost of 1 shows what was spent too, also under a map" with scenarios {
+  expected = """
+    0
+    3
+
+    !
+
+    0 to 9: decoded, in steps of 1 slot   x: incomplete   ?: never told   !: out of reach
+
+    Decoding times, in slots from each release
+      version 1: 2 of 3 cars; first 1, median 1, 90% 4, last 4
+
+    Transmissions
+      transmitter: 1 mixtures, 0 useless (0 redundant, 0 unheard)
+      cars: 1 mixtures, 0 useless (0 redundant, 0 unheard)
+      mixtures sent before decoding: 0
+      reports with no mixture: 3
+      most from one car: 2
+      most spent by one car: 2
+      cars at their battery limit: 0
+
+    Stranded cars: 1
+      out of reach: 1 (row 4, bay 1)
+
+    """
+
+  with_tool(() => {
+    expect run_lossless("#\n#\n\n#\n", "v1 --announcements 1 --mixture-cost 1 --format map")
+      == CommandResult { stdout: expected }
+  })
+}
+
+test "the CSV says what each car spent on all versions" with scenarios {
+  expected = """
+    row,bay,fate,slots,useful,redundant,unheard,reports,spent
+    1,1,decoded,1,2,0,0,2,82
+    2,1,decoded,4,0,0,0,4,4
+
+    """
+
+  with_tool(() => {
+    expect run_lossless("#\n#\n", "v1 v2 --announcements 1 --mixture-cost 40 --format csv")
+      == CommandResult { stdout: expected }
+  })
+}
+
+test "a mixture that nobody hears is paid for, and `spent` is the last column" with scenarios {
+  expected = """
+    row,bay,fate,slots,useful,redundant,unheard,reports,arrived,left,spent
+    1,1,decoded,1,0,0,1,1,,,8
+    2,1,left early,,0,0,0,1,,3,1
+
+    """
+
+  with_tool(() => {
+    expect run_moves(
+      "#\n#\n",
+      "3 leave 2 1\n",
+      "v1 --announcements 2 --mixture-cost 7 --format csv",
+    ) == CommandResult { stdout: expected }
+  })
+}
+
+test "a car that has spent its budget on a mixture has nothing for an arrival" with scenarios {
+  expected = """
+    row,bay,fate,slots,useful,redundant,unheard,reports,arrived,left,spent
+    1,1,decoded,1,1,0,0,1,,,12
+    2,1,decoded,4,0,0,0,3,,500,3
+    2,1,never told,,0,0,0,2,600,,2
+
+    """
+
+  with_tool(() => {
+    expect run_moves(
+      "#\n#\n",
+      "500 leave 2 1\n600 arrive 2 1\n",
+      "v1 --announcements 2 --budget 12 --mixture-cost 11 --format csv",
+    ) == CommandResult { stdout: expected }
+  })
+}
+
+test "a car may spend the last of its budget on a mixture" with scenarios {
+  expected = """
+    Decoding times, in slots from each release
+      version 1: 2 of 2 cars; first 1, median 1, 90% 4, last 4
+
+    Transmissions
+      transmitter: 1 mixtures, 0 useless (0 redundant, 0 unheard)
+      cars: 1 mixtures, 0 useless (0 redundant, 0 unheard)
+      mixtures sent before decoding: 0
+      reports with no mixture: 7
+      most from one car: 6
+      most spent by one car: 6
+      cars at their battery limit: 2
+
+    Stranded cars: 0
+
+    """
+
+  with_tool(() => {
+    expect run_lossless("#\n#\n", "v1 --budget 6 --mixture-cost 5")
+      == CommandResult { stdout: expected }
+  })
+}
+
+test "a mixture's cost is a whole number from 1 to a million" with scenarios {
+  with_tool(() => {
+    for value in ["0", "1000001", "-1", "1.5", "1e3", "five", "99999999999999999999"] {
+      result = run_command("line v1 --mixture-cost {value}")
+      expect result.exit_code == 2 and result.stdout == ""
+      expect result.stderr.contains("--mixture-cost")
+    }
+
+    expect run_lossless(
+      "#\n#\n",
+      "v1 --mixture-cost 1000000 --budget 2000000 --announcements 1",
+    ).stdout.contains("most spent by one car: 1000001\n")
+  })
+}
+
+test "a layout with no cars is refused, even if some would arrive" with scenarios {
+  with_tool(() => {
+    expect run_moves(".", "0 arrive 1 1", "v1") == refusal("lot: the lot has no cars")
   })
 }

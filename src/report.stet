@@ -15,19 +15,24 @@ table describe(fate: Fate) -> Str {
   :left_early   => "left early"
 }
 
-// `has_moves` says that a file of moves was given, even an empty one.
-pub fn render(format: Format, outcome: Outcome, has_moves: Bool = false) -> Text {
+// `has_moves` says that a file of moves was given, even an empty one, and `has_cost` that a
+// mixture's cost was, even as 1.
+pub fn render(
+  format: Format,
+  outcome: Outcome,
+  has_moves: Bool = false,
+  has_cost: Bool = false,
+) -> Text {
   match format {
-    :summary => summary(outcome, has_moves)
-    :map => map_of(outcome) + "\n" + summary(outcome, has_moves)
-    :csv => csv_of(outcome, has_moves)
+    :summary => summary(outcome, has_moves, has_cost)
+    :map => map_of(outcome) + "\n" + summary(outcome, has_moves, has_cost)
+    :csv => csv_of(outcome, has_moves, has_cost)
   }
 }
 
-fn summary(outcome: Outcome, has_moves: Bool) -> Text {
-  [times_section(outcome, has_moves), traffic_section(outcome), stranded_section(outcome)].join(
-    "\n"
-  )
+fn summary(outcome: Outcome, has_moves: Bool, has_cost: Bool) -> Text {
+  traffic = traffic_section(outcome, has_cost)
+  [times_section(outcome, has_moves), traffic, stranded_section(outcome)].join("\n")
 }
 
 fn times_section(outcome: Outcome, has_moves: Bool) -> Text {
@@ -53,23 +58,26 @@ fn percentile(rising_times: [Slot], percent: Int) -> Slot {
   rising_times[(rising_times.size * percent).ceil_div(100) - 1]
 }
 
-fn traffic_section(outcome: Outcome) -> Text {
-  var cars = Traffic {}, busiest = 0
+fn traffic_section(outcome: Outcome, has_cost: Bool) -> Text {
+  var cars = Traffic {}, busiest = 0, most_spent = 0
   for each_car in outcome.cars {
     cars.add(each_car.traffic)
     busiest = max(busiest, each_car.traffic.total())
+    most_spent = max(most_spent, each_car.spent)
   }
 
-  """
+  var text = """
     Transmissions
       transmitter: {mixtures_line(outcome.transmitter)}
       cars: {mixtures_line(cars)}
       mixtures sent before decoding: {cars.early}
       reports with no mixture: {cars.reports}
       most from one car: {busiest}
-      cars at their battery limit: {outcome.cars.count(each_car => each_car.is_spent)}
 
     """
+
+  if has_cost { text.add("  most spent by one car: {most_spent}\n") }
+  text + "  cars at their battery limit: {outcome.cars.count(each_car => each_car.is_spent)}\n"
 }
 
 fn mixtures_line(traffic: Traffic) -> Text {
@@ -122,15 +130,17 @@ fn mark(fate: Fate, step: Int) -> Text {
   }
 }
 
-fn csv_of(outcome: Outcome, has_moves: Bool) -> Text {
+fn csv_of(outcome: Outcome, has_moves: Bool, has_cost: Bool) -> Text {
   var text = "row,bay,fate,slots,useful,redundant,unheard,reports"
-  text.add(if has_moves { ",arrived,left\n" } else { "\n" })
+  if has_moves { text.add(",arrived,left") }
+  text.add(if has_cost { ",spent\n" } else { "\n" })
   for id, each_car in outcome.cars {
     (spot, stay, sent) = (outcome.lot.spots[id], outcome.lot.stays[id], each_car.traffic)
     slots = cell(each_car.fate.time())
     text.add("{spot.row + 1},{spot.bay + 1},{describe(each_car.fate)},{slots},")
     text.add("{sent.useful},{sent.redundant},{sent.unheard},{sent.reports}")
-    text.add(if has_moves { ",{cell(stay.arrived)},{cell(stay.left)}\n" } else { "\n" })
+    if has_moves { text.add(",{cell(stay.arrived)},{cell(stay.left)}") }
+    text.add(if has_cost { ",{each_car.spent}\n" } else { "\n" })
   }
 
   text

@@ -23,7 +23,7 @@ fn sample_outcome() -> Outcome {
 }
 
 test "the summary adds up every car" {
-  expect summary(sample_outcome(), false) == """
+  expect summary(sample_outcome(), false, false) == """
     Decoding times, in slots from each release
       version 1: 0 of 5 cars
       version 2: 2 of 5 cars; first 10, median 10, 90% 50, last 50
@@ -44,6 +44,19 @@ test "the summary adds up every car" {
     """
 }
 
+test "the car that spent most needn't have sent most, or still be there" {
+  var outcome = sample_outcome()
+  outcome.cars[4] = CarOutcome {
+    fate: :left_early,
+    traffic: Traffic { unheard: 1 },
+    spent: 1_000_000,
+    is_spent: false,
+  }
+
+  expect traffic_section(outcome, true)
+    .contains("  most from one car: 17\n  most spent by one car: 1000000\n")
+}
+
 expect percentile([7], 50) == 7
 expect percentile([1, 2, 3], 50) == 2
 expect percentile([1, 2, 3, 4, 5, 6, 7, 8, 9, 10], 90) == 9
@@ -59,7 +72,7 @@ test "the map has the layout's shape, and the summary follows it" {
 
     """
 
-  expect render(:map, sample_outcome()) == picture + "\n" + summary(sample_outcome(), false)
+  expect render(:map, sample_outcome()) == picture + "\n" + summary(sample_outcome(), false, false)
 }
 
 test "the CSV has a line for each car" {
