@@ -51,6 +51,11 @@ expect_text 'version 2: 5000 of 5000 cars'
 expect_text 'most from one car: 3'
 expect_text 'incomplete: '
 
+# The dearest mixtures and the largest budget. Every car's spending has to add up.
+"$PROGRAM" lot large --mixture-cost 1000000 --budget 72057594037927936 --format csv > out
+awk -F, 'NR > 1 && $3 == "decoded" && $9 == 1000000 * ($5 + $6 + $7) + $8 { right++ }
+  END { exit right != 5000 }' out || { echo "a car was stranded, or spent the wrong amount"; exit 1; }
+
 # This is the example in README.md, which runs on the defaults.
 "$PROGRAM" "$(dirname "$0")/../examples/port.txt" large > out
 expect_text 'version 1: 640 of 664 cars; first 135, median 424, 90% 477, last 543'
