@@ -64,6 +64,22 @@ names each by its last bay. The map shows the lot as it ends, and csv gains the 
 `left`. Moving each of 5,000 cars once adds about a second, or about 10 if each has thousands in range.
 If they all hear each other and all leave, that adds about 40.
 
+## What a mixture costs
+Each packet takes 1 from its sender's `--budget`, so big blocks look free. With `--mixture-cost N`, a
+whole number from 1 to 1000000, a packet with a mixture in it takes N in all, whether or not anybody
+hears it. Other packets still take 1, listening is free, and every packet still takes one slot.
+
+When the option is given, even as 1, the summary gains `most spent by one car`, which includes cars that
+have left, and csv gains a last column, `spent`. The other figures still count packets. Say that each
+256 bytes cost as much as a report:
+
+    tmp/main examples/port.txt tmp/v1 --block-size 256 --mixture-cost 2      # most spent by one car: 160
+    tmp/main examples/port.txt tmp/v1 --block-size 2048 --mixture-cost 9     # 140
+    tmp/main examples/port.txt tmp/v1 --block-size 32768 --mixture-cost 114  # 235, with one block
+
+A car sends a mixture only if it can pay for all of it. One that can't may still ask and announce, so
+it isn't at its battery limit until it has nothing left, though it can't help its neighbors.
+
 ## Reading the report
 - A **slot** is the time that one packet takes. Times are for the cars that decoded, and count from
   the release or the car's arrival, whichever is later.
@@ -106,8 +122,9 @@ Proved of a run, for every layout, list of updates, list of moves and pattern of
   and the transmitter's only cars then in the front rows. Nothing changes in a car that has left.
 - A move changes nothing that any car holds or has spent, and an arrival has stored and spent nothing.
 - No bay holds two cars, and no car stands in two bays.
-- No car sends more packets than its budget, and each packet is counted once in its car's total. A car
-  is reported at its battery limit exactly when that total is its budget.
+- Each packet is counted once in its car's total. What a car has spent is exactly the mixture cost for
+  each of its mixtures, plus 1 for each of its other packets, and is never more than its budget. A car
+  is reported at its battery limit exactly when it has spent all of that.
 
 Proved of each step that a car takes:
 - It stores a mixture, from the transmitter or a neighbor, exactly when the mixture isn't of an older
@@ -124,7 +141,7 @@ Proved of each step that a car takes:
   Afterwards none of its records says so.
 - A neighbor's report of the same version replaces the record of that neighbor, and a newer version
   clears all records. That the records are right in between is only tested.
-- Until it has decoded, it sends no mixture with the last tenth of its budget, rounded down.
+- Until it has decoded, it sends no mixture that takes any of the last tenth of its budget, rounded down.
 
 The proofs begin with the updates as lists of bytes and the moves as they were read, and end with the
 outcome that src/network.stet returns. They don't say that any car ever sends or decodes, or that a run
@@ -140,6 +157,7 @@ Only tested:
 - The decoding times, the kinds of useless mixtures, the transmitter's count, and that each packet is
   delivered once. These are compared with a slow, plain run (src/plain_run.tests) on generated lots.
 - That each move is made in its slot, and the slots in which a car arrived and left.
-- When a car speaks, and which neighbor it serves first.
+- When a car speaks, that it does send a mixture that it can pay for, and which neighbor it serves first.
 - The radio's losses and sharing of slots, that a run ends, and that the same inputs give the same report.
-- Reading the layout, the update files, the moves and the options, and the report's text.
+- Reading the layout, the update files, the moves and the options, and the report's text. That includes
+  finding the most that one car spent, and that a mixture costs 1 without `--mixture-cost`.
