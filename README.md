@@ -110,42 +110,42 @@ simulation. NOTES.md has the smaller rules.
 
 ## What's proved, and what's tested
 Proved of a run, for every layout, list of updates, list of moves and pattern of losses:
-- A car is reported as decoded exactly when it holds all of the last version, and what it then decodes
-  is the last update, byte for byte. Any other has left early exactly when it's gone, and is incomplete
-  exactly when it's still there and has started on that version. Which of the rest are never told, and
-  which out of reach, is only tested.
-- Every mixture that a car holds or sends is made only of blocks of the update whose number it bears,
-  and whatever a car decodes along the way is that update.
-- The outcome has one entry for each of the layout's cars and each arrival, and the last version has as
-  many times as there are decoded cars.
-- A car sends only while it's in the lot. Its packet changes only cars in range of where it then stands,
-  and the transmitter's only cars then in the front rows. Nothing changes in a car that has left.
+- Whatever version a car decodes, it gets that update, byte for byte.
+- No mixture that a car holds or sends has blocks from different versions.
+- A car is reported as decoded exactly when it holds all of the last version. Any other car has left
+  early if it's gone, and otherwise is incomplete exactly when it has started on that version. Which of
+  the rest are never told, and which out of reach, is only tested.
+- Each of the layout's cars and each arrival is counted once. The last version has as many decoding
+  times as there are decoded cars.
+- A car sends and hears only while it's in the lot. Its packets affect only cars in range of where it
+  then stands, and the transmitter affects only cars that are then in the front rows.
 - A move changes nothing that any car holds or has spent, and an arrival has stored and spent nothing.
 - No bay holds two cars, and no car stands in two bays.
 - Each packet is counted once in its car's total. What a car has spent is exactly the mixture cost for
-  each of its mixtures, plus 1 for each of its other packets, and is never more than its budget. A car
-  is reported at its battery limit exactly when it has spent all of that.
+  each of its mixtures, plus 1 for each of its other packets.
+- No car spends more than its budget, and a car is reported at its battery limit exactly when it has
+  spent all of it.
 
-Proved of each step that a car takes:
+Proved of what a car does when it hears a packet, gets a turn to send, or is told that it has arrived or
+moved. It's only tested that the simulation gives it those packets and turns, and tells it of each move.
 - It stores a mixture, from the transmitter or a neighbor, exactly when the mixture isn't of an older
   version and it can't build it from those it holds. That includes its first mixture, and the first of
   a newer version.
 - It can build a mixture once it has stored it, and it loses nothing that it could build before, until
   it starts on a newer version. It doesn't leave its version for a neighbor that has only asked for one.
-- Once it has asked, it always has another request planned, until it decodes or its budget is spent.
-  That holds if it's moved, but a car that has left gets no more turns.
-- When it arrives or is moved, it forgets its neighbors, and its next report is due at once.
+- Once it has asked, it always has another request planned, even if it's moved, until it decodes or its
+  budget is spent. That it sends the request, unless it has left, is only tested.
+- When it's told that it has arrived or moved, it forgets its neighbors, and plans to speak at once.
 - Each packet says truly that it has no version, or has decoded, or else what it holds of its first
   unfinished page.
-- It sends a mixture only if its record of some neighbor says that the neighbor can't build it.
-  Afterwards none of its records says so.
-- A neighbor's report of the same version replaces the record of that neighbor, and a newer version
-  clears all records. That the records are right in between is only tested.
+- It sends a mixture only if it believes that some neighbor can't build it. Afterwards it believes that
+  of no neighbor.
+- It believes a neighbor's report of the same version, and drops its old beliefs when it starts on a
+  newer one. Its other beliefs, such as what a neighbor on an older version lacks, are only tested.
 - Until it has decoded, it sends no mixture that takes any of the last tenth of its budget, rounded down.
 
-The proofs begin with the updates as lists of bytes and the moves as they were read, and end with the
-outcome that src/network.stet returns. They don't say that any car ever sends or decodes, or that a run
-ends without a panic.
+The proofs begin once the files have been read, and end before the report is put into words. They don't
+say that any car ever sends or decodes, or that a run ends without a panic.
 
 Checked at run time: each time that a car decodes, its bytes are compared with the update, though the
 proofs don't rely on that. The radio refuses a packet if the air isn't clear, and a move that the lot
