@@ -1,31 +1,18 @@
 #!/bin/sh
-# Runs the built program, $PROGRAM, on a lot of 5,000 cars. It starts in an empty folder.
-set -eu
+# Runs the built program on a lot of 5,000 cars.
+. "$(dirname "$0")/common.sh"
 
-expect_text() {
-  grep -qF -- "$1" out || { echo "expected '$1', but got: $(cat out)"; exit 1; }
-}
-
-# There are 100 cars in a row, and an aisle after every second row.
-row=$(printf '%100s' '' | tr ' ' '#')
-for _ in $(seq 25); do printf '%s\n%s\n\n' "$row" "$row"; done > lot
-seq 1 6000 > large
 seq 1 1000 > first
 seq 2 1001 > second
 
-started=$(date +%s)
-"$PROGRAM" lot large > out
-seconds=$(($(date +%s) - started))
+run_timed lot large
 expect_text 'version 1: 5000 of 5000 cars'
 expect_text 'Stranded cars: 0'
 
 # The one car in front runs flat, and 70 cars that hold the same mixtures go on asking each other.
 # That's a fifth as many packets as above, so it's stopped if it takes much longer.
 { echo '#'; for _ in $(seq 7); do echo '##########'; done; } > stalled
-(
-  ulimit -t $((seconds + 3))
-  "$PROGRAM" stalled first --block-size 1 --front-rows 1 --range 99 --car-loss 0 > out
-) || { echo "a stalled lot failed, or took longer than 5,000 cars did"; exit 1; }
+run_within $((seconds + 3)) stalled first --block-size 1 --front-rows 1 --range 99 --car-loss 0
 expect_text 'incomplete: 70 '
 
 # Every car moves into the bay that the one before it has left, with a long wait between moves.
@@ -37,10 +24,7 @@ awk 'BEGIN {
   }
 }' > moves
 { cat lot; echo '.'; } > roomy
-(
-  ulimit -t $((2 * seconds + 10))
-  "$PROGRAM" roomy large --moves moves > out
-) || { echo "moving 5,000 cars failed, or added more than seconds"; exit 1; }
+run_within $((2 * seconds + 10)) roomy large --moves moves
 expect_text 'version 1: 5000 of 5000 cars'
 
 # The second version sets out while the first is still on its way.
@@ -57,7 +41,7 @@ awk -F, 'NR > 1 && $3 == "decoded" && $9 == 1000000 * ($5 + $6 + $7) + $8 { righ
   END { exit right != 5000 }' out || { echo "a car was stranded, or spent the wrong amount"; exit 1; }
 
 # This is the example in README.md, which runs on the defaults.
-"$PROGRAM" "$(dirname "$0")/../examples/port.txt" large > out
+"$PROGRAM" "$port" large > out
 expect_text 'version 1: 640 of 664 cars; first 135, median 424, 90% 477, last 543'
 expect_text 'cars: 16536 mixtures, 4394 useless (4394 redundant, 0 unheard)'
 expect_text 'out of reach: 24 '
