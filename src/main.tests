@@ -486,3 +486,89 @@ test "a layout with no cars is refused, even if some would arrive" with scenario
     expect run_moves(".", "0 arrive 1 1", "v1") == refusal("lot: the lot has no cars")
   })
 }
+
+test "a stranded car ends flat with every request counted, whatever its budget" with scenarios {
+  expected = """
+    Decoding times, in slots from each release or arrival
+      version 1: 1 of 3 cars; first 1, median 1, 90% 1, last 1
+
+    Transmissions
+      transmitter: 1 mixtures, 0 useless (0 redundant, 0 unheard)
+      cars: 0 mixtures, 0 useless (0 redundant, 0 unheard)
+      mixtures sent before decoding: 0
+      reports with no mixture: 1000000000001
+      most from one car: 1000000000000
+      most spent by one car: 1000000000000
+      cars at their battery limit: 1
+
+    Stranded cars: 2
+      incomplete: 2 (row 2, bay 1; row 3, bay 1)
+
+    """
+
+  with_tool(() => {
+    expect run_moves(
+      "#\n#\n#\n",
+      "2 leave 1 1\n",
+      "v1 --announcements 1 --mixture-cost 1 --budget 1000000000000",
+    ) == CommandResult { stdout: expected }
+  })
+}
+
+test "a lot that has stalled is rescued by a later arrival" with scenarios {
+  expected = """
+    row,bay,fate,slots,useful,redundant,unheard,reports,arrived,left
+    1,1,decoded,1,0,0,0,1,,2
+    2,1,decoded,100324,1,0,0,201,,
+    3,1,decoded,100327,0,0,0,2,,
+    1,1,decoded,1,1,0,0,2,100000,
+
+    """
+
+  file = "2 leave 1 1\n100000 arrive 1 1\n"
+  with_tool(() => {
+    expect run_moves("#\n#\n#\n", file, "v1 --announcements 1 --format csv")
+      == CommandResult { stdout: expected }
+  })
+}
+
+test "a car may still be told, long after the last mixture" with scenarios {
+  expected = """
+    row,bay,fate,slots,useful,redundant,unheard,reports,spent
+    1,1,decoded,1,0,0,0,400,400
+    2,1,incomplete,,0,0,0,500,500
+    3,1,incomplete,,0,0,0,0,0
+
+    """
+
+  options = "--front-rows 1 --range 1 --transmitter-loss 0 --car-loss 0.995 --announcements 400"
+    + " --mixture-cost 1000 --format csv --seed 3"
+  with_tool(() => {
+    expect run_command("line v1 {options}") == CommandResult { stdout: expected }
+  })
+}
+
+test "a car with too little left for a mixture isn't at its battery limit" with scenarios {
+  expected = """
+    Decoding times, in slots from each release
+      version 1: 1 of 2 cars; first 1, median 1, 90% 1, last 1
+
+    Transmissions
+      transmitter: 1 mixtures, 0 useless (0 redundant, 0 unheard)
+      cars: 0 mixtures, 0 useless (0 redundant, 0 unheard)
+      mixtures sent before decoding: 0
+      reports with no mixture: 12
+      most from one car: 10
+      most spent by one car: 10
+      cars at their battery limit: 1
+
+    Stranded cars: 1
+      incomplete: 1 (row 2, bay 1)
+
+    """
+
+  with_tool(() => {
+    expect run_lossless("#\n#\n", "v1 --announcements 2 --budget 10 --mixture-cost 10")
+      == CommandResult { stdout: expected }
+  })
+}
