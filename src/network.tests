@@ -285,3 +285,31 @@ test "times are in rising order, though a late arrival may be quick" {
   outcome = run_with("#..\n#", "900 arrive 1 3", [bytes_of(1)], settings_with())
   expect outcome.decoding_times == [[1, 1, 4]]
 }
+
+// With a few versions and moves, in batteries that pay for no mixture, for a few or for any number.
+data Hardship { scene: Scene, mixtures: Side?, has_endless_announcements: Bool }
+
+test "the slots that a run takes don't grow with its budget" (hardship: Hardship) {
+  (parked, updates, settings) = hardship.scene.inputs()
+  budget = if hardship.mixtures is some(count) { 1_000_000 * count - 1 } else { 1 << 56 }
+  announcements = if hardship.has_endless_announcements { 1 << 56 } else { 8 }
+  var network = Network.new(
+    parked,
+    updates,
+    Settings { ..settings, budget, announcements, mixture_cost: 1_000_000 },
+    hardship.scene.moves(parked),
+  )
+
+  var slots = 0
+  while network.step() {
+    slots += 1
+    expect slots < 100_000
+  }
+
+  // A car that has asked goes on until it decodes, leaves or is flat.
+  for id, car in network.cars {
+    if network.radio.lot.is_parked(id) and car.download is not none and car.spent > 0 {
+      expect car.has_decoded() or car.spent == budget
+    }
+  }
+}
