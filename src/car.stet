@@ -1,7 +1,6 @@
 // The rules that each car follows. A car knows nothing of the lot but the packets that it hears.
 import random { Rng }
 import ./neighbors { CarId, Need, Neighbors }
-import ./span { Span }
 import ./timer { Slot, Timer }
 import ./update { Coded, Download, Manifest, Release, Version }
 
@@ -228,8 +227,7 @@ pub fn Car.hear(edit self, packet: Packet, now: Slot) -> Bool {
 
   if @download is none { return false }
   if @download?.manifest != packet.manifest {
-    // The sender is on an older version or has none, so it lacks all of this one.
-    @neighbors.note(packet.sender, Need { page: 0, held: Span.new() })
+    @neighbors.note(packet.sender, Need.everything())
     @has_news = true
     return false
   }
@@ -333,14 +331,66 @@ pub fn Car.take_turn(edit self, now: Slot, edit rng: Rng) -> Packet? {
     @timer.back_off(now)
   }
 
-  var need: Need? = none
-  if @download is some(download) and not download.is_complete() {
-    need = Need { page: download.wanted, held: download.progress() }
-  } else {
+  need = @need()
+  if need is none {
     @announced += 1
     if @announced >= @announcements { @timer = Timer.stopped() }
   }
 
   @spent += if offer is none { 1 } else { @mixture_cost }
   Packet { sender: @id, manifest: @download?.manifest, need, offer }
+}
+
+fn Car.need(self) -> Need? {
+  download = try @download
+  if download.is_complete() { return none }
+  Need { page: download.wanted, held: download.progress() }
+}
+
+// What it would now say in a packet with no mixture.
+pub fn Car.report(self) -> Packet {
+  claim result.reports_truly(self) and result.offer is none
+
+  Packet { sender: @id, manifest: @download?.manifest, need: @need(), offer: none }
+}
+
+// It would send a mixture if it got a turn.
+pub fn Car.has_offer(self) -> Bool { @neighbors.needs.any((_, need) => @can_help(need)) }
+
+fn Car.can_help(self, need: Need) -> Bool {
+  @may_relay() and @download is some(download) and need.is_helped_by(download)
+}
+
+// Hearing this report would make it start on a version, begin to ask, or have a mixture to send.
+pub fn Car.is_stirred_by(self, report: Packet) -> Bool {
+  if report.manifest is some(manifest) {
+    if @is_behind(manifest) { return report.has_something() }
+    if @download is none { return true }
+  }
+
+  if @download?.manifest != report.manifest { return @can_help(Need.everything()) }
+  if @download is none { return false }
+  if @timer.due is none and not @has_decoded() and report.has_something() { return true }
+  report.need is some(need) and @can_help(need)
+}
+
+// How many more reports it will send, if it sends no mixture and nothing stirs it.
+pub fn Car.reports_left(self) -> Size {
+  claim @spent + result <= @budget
+  claim if @is_taking_part() and not @has_decoded() { @spent + result == @budget }
+
+  if @timer.due is none { return 0 }
+  if @download is not none and not @has_decoded() { return @budget - @spent }
+  min(max(@announcements - @announced, 1), @budget - @spent)
+}
+
+// Pays for all of those reports at once, and returns how many there were.
+pub fn Car.send_last_reports(edit self) -> Size {
+  claim result == (old self).reports_left() and @spent == old @spent + result
+  claim @download == old @download and @budget == old @budget and @mixture_cost == old @mixture_cost
+
+  count = @reports_left()
+  @spent += count
+  if @need() is none { @timer = Timer.stopped() }
+  count
 }

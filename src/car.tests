@@ -1,4 +1,5 @@
 import random
+import ./span { Span }
 
 fn source_of(version: Version, text: Str) -> Download {
   Download.of(Release { version, bytes: copy text.bytes }, 1)

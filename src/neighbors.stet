@@ -37,6 +37,14 @@ pub spec fn Need.follows(self, before: Need, page: Int, recipe: Recipe) -> Bool 
   @page == page and @held.extends(before.held, recipe) and @held.can_build(recipe)
 }
 
+// A neighbor on an older version, or with none, lacks all of this one.
+pub fn Need.everything() -> Need { Need { page: 0, held: Span.new() } }
+
+// Some mixture from the download would be new to a neighbor with this need.
+pub fn Need.is_helped_by(self, download: Download) -> Bool {
+  download.pages[@page].span.pick_beyond(@held, 0) is not none
+}
+
 pub fn Neighbors.new() -> Neighbors {
   claim result.needs.size == 0
 

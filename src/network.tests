@@ -313,3 +313,24 @@ test "the slots that a run takes don't grow with its budget" (hardship: Hardship
     }
   }
 }
+
+type TenthsOfBay = Int where 0 <= it <= 40
+
+// A run looks for a stall only now and then, which could hide one that's declared too soon.
+test "a run that's ended in the first slot of a stall has a plain run's outcome" (
+  scene: Scene,
+  range: TenthsOfBay,
+  announcements: SmallCost,
+  has_moves: Bool,
+) {
+  (parked, updates, usual) = scene.inputs()
+  conditions = Conditions { ..usual.conditions, range: F64(range) / 10.0 }
+  settings = Settings { ..usual, conditions, announcements }
+  moves = if has_moves { scene.moves(parked) } else { [] }
+  var network = Network.new(parked, updates, settings, moves)
+  while network.step() {
+    if network.is_stalled() { network.count_last_reports() }
+  }
+
+  expect facts(network.outcome()) == facts(plain_run(parked, updates, settings, moves))
+}

@@ -124,6 +124,11 @@ pub fn Radio.send(edit self, sender: CarId, now: Slot, edit rng: Rng) -> List<Ca
   survivors(@links[sender].cars, @conditions.car_loss, edit rng)
 }
 
+// The cars that have any chance of getting a packet from this one.
+pub fn Radio.audience(self, sender: CarId) -> [CarId] {
+  if @conditions.car_loss < 1.0 { @links[sender].cars } else { [] }
+}
+
 // The cars that get one packet from the transmitter.
 pub fn Radio.send_from_transmitter(self, edit rng: Rng) -> List<CarId> {
   claim every id in result { @lot.is_in_front(@conditions.front_rows, id) }
@@ -149,9 +154,7 @@ pub fn Radio.reachable(self, sources: [CarId] = []) -> List<Bool> {
   while pending.pop() is some(id) {
     if is_reached[id] { continue }
     is_reached[id] = true
-    if @conditions.car_loss < 1.0 {
-      pending.extend(@links[id].cars.filter(next => not is_reached[next]))
-    }
+    pending.extend(@audience(id).filter(next => not is_reached[next]))
   }
 
   is_reached
