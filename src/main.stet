@@ -7,6 +7,7 @@ import ./car { MixtureCost }
 import ./lot { LayoutError, Lot, Move, Range }
 import ./moves { BadLine }
 import ./network { Settings }
+import ./outcome { TooManyReports }
 import ./page { ByteCount }
 import ./radio { Conditions, Loss }
 import ./report
@@ -92,6 +93,8 @@ fn main() -> u8 {
       LayoutError(problem) => io.report(2, "lotmix: {options.layout.text()}: {problem}")
       EmptyUpdate(update) => io.report(2, "lotmix: {update.name}: the update is empty")
       BadMoves(bad) => io.report(2, "lotmix: {bad.name}: {bad.line}")
+      TooManyReports(_) =>
+        io.report(2, "lotmix: the cars sent too many reports to count, so try a smaller --budget")
     }
   }
 

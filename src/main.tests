@@ -572,3 +572,19 @@ test "a car with too little left for a mixture isn't at its battery limit" with 
       == CommandResult { stdout: expected }
   })
 }
+
+test "a total that's too large to count is refused, and any other is exact" with scenarios {
+  // The car in front announces and leaves, so the whole second row asks in vain.
+  options = "v1 --moves moves --front-rows 1 --range 999 --transmitter-loss 0 --car-loss 0"
+    + " --budget 72057594037927936"
+  with_tool(() => {
+    scenarios.write_file("moves", "2 leave 1 1\n")
+    scenarios.write_file("lot", "#\n" + "#".repeat(127))
+    expect run_command("lot {options}").stdout.contains("no mixture: {127 * (1 << 56) + 1}\n")
+
+    scenarios.write_file("lot", "#\n" + "#".repeat(128))
+    expect run_command("lot {options} --format {each("summary", "map")}")
+      == refusal("the cars sent too many reports to count, so try a smaller --budget")
+    expect run_command("lot {options} --format csv").stdout.count(",72057594037927936,") == 128
+  })
+}

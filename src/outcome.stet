@@ -6,14 +6,18 @@ import ./update { Download }
 // How a car ended up, as far as the last version goes. All but the first are stranded.
 pub type Fate = decoded(Slot) | incomplete | never_told | out_of_reach | left_early
 
+// Stranded cars spend whole budgets on reports, so a few of them can send more than a Size holds.
+type ReportCount = Int where it >= 0
+pub data TooManyReports {}
+
 // What was sent. A mixture is useless if no listener stored it, and it's counted as one of two
 // kinds.
 pub data Traffic {
   useful: Size = 0,
   redundant: Size = 0,  // Every car that heard it could do without it.
   unheard: Size = 0,
-  reports: Size = 0,  // Packets with no mixture in them.
-  early: Size = 0,    // How many of the mixtures were sent before their sender had decoded.
+  reports: ReportCount = 0,  // Packets with no mixture in them.
+  early: Size = 0,           // How many of the mixtures were sent before their sender had decoded.
 }
 
 // `spent` is what the car took from its budget, and `is_spent` says that this was all of it.
@@ -44,9 +48,9 @@ pub fn Traffic.mixtures(self) -> Int { @useful + @useless() }
 pub fn Traffic.total(self) -> Int { @mixtures() + @reports }
 
 pub fn Traffic.add(edit self, other: Traffic) {
+  @reports = @reports.checked_add(other.reports) else fail TooManyReports {}
   @useful += other.useful
   @redundant += other.redundant
   @unheard += other.unheard
-  @reports += other.reports
   @early += other.early
 }
