@@ -588,3 +588,28 @@ test "a total that's too large to count is refused, and any other is exact" with
     expect run_command("lot {options} --format csv").stdout.count(",72057594037927936,") == 128
   })
 }
+
+test "one car in front updates more cars than it can remember, at a long range" with scenarios {
+  expected = """
+    Decoding times, in slots from each release
+      version 1: 81 of 81 cars; first 48, median 2803, 90% 2804, last 2806
+
+    Transmissions
+      transmitter: 48 mixtures, 8 useless (2 redundant, 6 unheard)
+      cars: 2318 mixtures, 2181 useless (2181 redundant, 0 unheard)
+      mixtures sent before decoding: 2181
+      reports with no mixture: 1124
+      most from one car: 58
+      cars at their battery limit: 0
+
+    Stranded cars: 0
+
+    """
+
+  with_tool(() => {
+    scenarios.write_file("lot", "#\n" + "{"#".repeat(20)}\n".repeat(4))
+    scenarios.write_file("update", "0123456789".repeat(4))
+    expect run_command("lot update --block-size 1 --front-rows 1 --range 100")
+      == CommandResult { stdout: expected }
+  })
+}
