@@ -70,3 +70,31 @@ test "each mixture is drawn afresh, so that two cars seldom send the same one" {
 
   expect recipes.size == 20
 }
+
+// Which neighbor is forgotten, and which is served first, both show in a run's report.
+test "the table keeps the same neighbors in the same order as a plain list" (seed: Int) {
+  var rng = random.new(seed)
+  var neighbors = Neighbors.new()
+  var model = List<(CarId, Size)>()
+  var evicted = 0
+  for page in 0..600 {
+    id = rng.below(50) + (rng.below(3) << 16)
+    found = model.find_where(entry => entry.0 == id)
+    if rng.chance(0.1) {
+      neighbors.note(id, none)
+      if found is some(at) { _ = model.swap_remove(at) }
+    } else {
+      neighbors.note(id, need_of(page, []))
+      if found is none and model.size == 64 {
+        _ = model.swap_remove(evicted % 64)
+        evicted += 1
+      }
+
+      if found is some(at) { model[at] = (id, page) } else { model.push((id, page)) }
+    }
+
+    expect neighbors.needs.map((noted, need) => (noted, need.page)) == model
+  }
+
+  expect evicted > 64
+}

@@ -21,3 +21,19 @@ Transmissions
 
 Stranded cars: 0
 END
+
+# Whatever the front, a request mustn't cost its listeners much more than any other packet. These
+# lots have 2,000 cars, and the counts of reports show that each does the work that it always did.
+seq 1 1000 > small
+while read -r front range reports; do
+  { printf "%${front}s\n" '' | tr ' ' '#'; head -30 lot; } > narrow
+  run_within $((2 * seconds + 4)) narrow small --range "$range" --front-rows 1
+  expect_text "reports with no mixture: $reports"
+  expect_text 'Stranded cars: 0'
+done <<'END'
+1 200 46179
+2 200 28349
+30 200 15858
+3 40 14965
+1 20 12914
+END
