@@ -18,7 +18,7 @@ pub data Offer { target: CarId, coded: Coded }
 pub type Packet {
   pub readonly sender: CarId,
   pub readonly manifest: Manifest?,
-  pub readonly need: Need?,
+  pub readonly need: Frozen<Need>?,
   pub readonly offer: Offer?,
 }
   claim if @offer is some(offer) { offer.coded.manifest == @manifest }
@@ -123,7 +123,7 @@ pub fn Car.new(id: CarId, budget: Size, announcements: Size, mixture_cost: Mixtu
 // The car has just arrived or been moved, so its neighbors are new, and have yet to hear from it.
 pub fn Car.settle_in(edit self, now: Slot) {
   claim @download == old @download and @spent == old @spent and @budget == old @budget
-  claim @neighbors.needs.size == 0 and @timer.is_due(now)
+  claim @neighbors.entries.size == 0 and @timer.is_due(now)
 
   @has_moved = true
   @neighbors = Neighbors.new()
@@ -157,7 +157,7 @@ pub fn Car.hear_mixture(edit self, coded: Coded, now: Slot) -> Bool {
   claim if @version() == (old self).version() {
     identical(@neighbors, old @neighbors)
   } else {
-    @neighbors.needs.size == 0
+    @neighbors.entries.size == 0
   }
 
   claim @spent == old @spent and @budget == old @budget
@@ -207,12 +207,16 @@ pub fn Car.hear(edit self, packet: Packet, now: Slot) -> Bool {
   claim if @download is some(held)
       and held.manifest == packet.manifest
       and packet.offer?.target != packet.sender {
-    @neighbors.needs.get(packet.sender) == packet.need
+    if packet.need is some(need) {
+      @neighbors.believes(packet.sender, need.value)
+    } else {
+      not @neighbors.has(packet.sender)
+    }
   }
 
   // No record of an older version outlives it.
   claim if @version() != (old self).version() {
-    every id, _ in @neighbors.needs { id == packet.sender }
+    every entry in @neighbors.entries { entry.id == packet.sender }
   }
 
   claim @spent == old @spent and @budget == old @budget
@@ -227,7 +231,7 @@ pub fn Car.hear(edit self, packet: Packet, now: Slot) -> Bool {
 
   if @download is none { return false }
   if @download?.manifest != packet.manifest {
-    @neighbors.note(packet.sender, Need.everything())
+    @neighbors.note(packet.sender, Frozen.of(Need.everything()))
     @has_news = true
     return false
   }
@@ -341,10 +345,10 @@ pub fn Car.take_turn(edit self, now: Slot, edit rng: Rng) -> Packet? {
   Packet { sender: @id, manifest: @download?.manifest, need, offer }
 }
 
-fn Car.need(self) -> Need? {
+fn Car.need(self) -> Frozen<Need>? {
   download = try @download
   if download.is_complete() { return none }
-  Need { page: download.wanted, held: download.progress() }
+  Frozen.of(Need { page: download.wanted, held: download.progress() })
 }
 
 // What it would now say in a packet with no mixture.
@@ -355,7 +359,7 @@ pub fn Car.report(self) -> Packet {
 }
 
 // It would send a mixture if it got a turn.
-pub fn Car.has_offer(self) -> Bool { @neighbors.needs.any((_, need) => @can_help(need)) }
+pub fn Car.has_offer(self) -> Bool { @neighbors.entries.any(entry => @can_help(entry.need.value)) }
 
 fn Car.can_help(self, need: Need) -> Bool {
   @may_relay() and @download is some(download) and need.is_helped_by(download)
@@ -371,7 +375,7 @@ pub fn Car.is_stirred_by(self, report: Packet) -> Bool {
   if @download?.manifest != report.manifest { return @can_help(Need.everything()) }
   if @download is none { return false }
   if @timer.due is none and not @has_decoded() and report.has_something() { return true }
-  report.need is some(need) and @can_help(need)
+  report.need is some(need) and @can_help(need.value)
 }
 
 // How many more reports it will send, if it sends no mixture and nothing stirs it.

@@ -206,11 +206,11 @@ test "a car that finishes a page says so at once, and a neighbor that hears it s
   _ = car.speak()
   expect car.hear_mixture(source.mix(0, u64(1) << 63), 5)
   report = car.speak(5)
-  expect report.need == Need { page: 1, held: Span.new() }
+  expect report.need?.value == Need { page: 1, held: Span.new() }
 
   var neighbor = Car.new(1, 100, 3)
   _ = neighbor.hear(report, 5)
-  expect neighbor.speak(6).need == Need { page: 0, held: Span.new() }
+  expect neighbor.speak(6).need?.value == Need { page: 0, held: Span.new() }
 }
 
 test "each version is announced in full, however long the one before took" {
@@ -278,7 +278,7 @@ test "a car that drops its version for a later page of a newer one asks for the 
   var car = car_with(0, source_of(1, "a"), [1])
   _ = car.talk_alone()
   expect car.hear_mixture(source_of(2, "x".repeat(65)).mix(1, 1), 1000)
-  expect car.speak(1000).need == Need { page: 0, held: Span.new() }
+  expect car.speak(1000).need?.value == Need { page: 0, held: Span.new() }
 }
 
 fn newcomer(id: CarId, now: Slot = 0, budget: Size = 100) -> Car {
@@ -307,7 +307,7 @@ test "a car that had only overheard a request asks once it's moved" {
   _ = asker.hear(full.speak(), 0)
   _ = far.hear(asker.speak(1), 1)
   far.settle_in(50)
-  expect far.speak(50).need == Need { page: 0, held: Span.new() }
+  expect far.speak(50).need?.value == Need { page: 0, held: Span.new() }
   expect far.talk_alone().size == 99
 }
 
@@ -357,5 +357,5 @@ test "a newcomer that first hears a later page asks for the first at once" {
   var car = newcomer(0)
   _ = car.talk_alone()
   expect car.hear_mixture(source_of(1, "x".repeat(65)).mix(1, 1), 1000)
-  expect car.speak(1000).need == Need { page: 0, held: Span.new() }
+  expect car.speak(1000).need?.value == Need { page: 0, held: Span.new() }
 }

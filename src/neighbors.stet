@@ -14,15 +14,38 @@ pub data Need { page: Size, held: Span }
 
 pub data Choice { target: CarId, page: Size, pick: Pick }
 
+// Thousands of cars may hear one report, so they share it until one of them comes to suppose more.
+pub data Entry { id: CarId, need: Frozen<Need> }
+
 // Has an entry for each neighbor that has been heard from, until it says that it has decoded.
 pub type Neighbors {
-  pub readonly needs: Map<CarId, Need>,
-  next_evicted: Size,  // A position in `needs`. It moves on, so that silent neighbors go too.
+  pub readonly entries: List<Entry>,
+  // At a long range most senders have no entry. These show that without a read of `entries`, which
+  // would wait for memory once for each car that hears each packet.
+  tags: [u16; table_size],
+  next_evicted: Size,  // A position in `entries`. It moves on, so that silent neighbors go too.
 }
-  claim @needs.size <= table_size
+  claim @entries.size <= table_size
+  claim every at, entry in @entries { @tags[at] == tag_of(entry.id) }
+  claim every later in 0..@entries.size {
+    every earlier in 0..later { @entries[earlier].id != @entries[later].id }
+  }
+
+fn tag_of(id: CarId) -> u16 { u16.wrap(id) }
+
+// The car believes that this is the neighbor's need.
+pub spec fn Neighbors.believes(self, id: CarId, need: Need) -> Bool {
+  any entry in @entries { entry.id == id and entry.need.value == need }
+}
+
+pub spec fn Neighbors.has(self, id: CarId) -> Bool {
+  any entry in @entries { entry.id == id }
+}
 
 pub spec fn Neighbors.appears_to_lack(self, id: CarId, page: Int, recipe: Recipe) -> Bool {
-  @needs.get(id) is some(need) and need.page == page and not need.held.can_build(recipe)
+  any entry in @entries {
+    entry.id == id and entry.need.page == page and not entry.need.held.can_build(recipe)
+  }
 }
 
 pub spec fn Neighbors.is_useful(self, choice: Choice, download: Download) -> Bool {
@@ -46,67 +69,84 @@ pub fn Need.is_helped_by(self, download: Download) -> Bool {
 }
 
 pub fn Neighbors.new() -> Neighbors {
-  claim result.needs.size == 0
+  claim result.entries.size == 0
 
-  Neighbors { needs: Map(), next_evicted: 0 }
+  Neighbors { entries: [], tags: [0; table_size], next_evicted: 0 }
+}
+
+fn Neighbors.position(self, id: CarId) -> Size? {
+  claim if result is some(at) { at < @entries.size and @entries[at].id == id } else { not @has(id) }
+
+  likely = try @tags[..@entries.size].find(tag_of(id))
+  if @entries[likely].id == id { likely } else { @entries.find_where(entry => entry.id == id) }
+}
+
+// The last entry takes its place.
+fn Neighbors.forget(edit self, at: Size) {
+  require at < @entries.size
+
+  @tags[at] = @tags[@entries.size - 1]
+  _ = @entries.swap_remove(at)
 }
 
 // A neighbor's own word replaces whatever was assumed about it.
-pub fn Neighbors.note(edit self, id: CarId, need: Need?) {
-  claim @needs.get(id) == need
+pub fn Neighbors.note(edit self, id: CarId, need: Frozen<Need>?) {
+  claim if need is some(reported) { @believes(id, reported.value) } else { not @has(id) }
 
   // Another neighbor is forgotten only to make room.
-  claim every other: CarId {
-    if other != id and @needs.get(other) != (old @needs).get(other) {
-      not @needs.has(other) and @needs.size == table_size
-    }
+  claim every entry in @entries { entry.id == id or (old @entries).has(entry) }
+  claim every entry in old @entries {
+    entry.id == id or @entries.has(entry) or @entries.size == table_size
   }
 
-  reported = need else {
-    @needs.swap_remove(id)
+  if @position(id) is some(at) {
+    if need is some(reported) { @entries[at].need = reported } else { @forget(at) }
     return
   }
 
-  if @needs.size == table_size and not @needs.has(id) {
-    @needs.swap_remove(@needs.key_at(@next_evicted))
+  reported = need else return
+  if @entries.size == table_size {
+    @forget(@next_evicted)
     @next_evicted = (@next_evicted + 1) % table_size
   }
 
-  @needs[id] = reported
+  @tags[@entries.size] = tag_of(id)
+  @entries.push(Entry { id, need: reported })
 }
 
 // Supposes that a broadcast arrived. A neighbor that missed it will say so, and one that has fallen
 // silent can't keep this car sending.
 pub fn Neighbors.assume_heard(edit self, page: Size, recipe: Recipe) {
-  claim every id: CarId { @needs.has(id) == (old @needs).has(id) }
-  claim every id, need in @needs { need.follows((old @needs)[id], page, recipe) }
+  claim @entries.size == old @entries.size
+  claim every at, entry in @entries { entry.follows(old @entries[at], page, recipe) }
 
-  for _, edit need in @needs {
-    invariant every id: CarId { @needs.has(id) == (old @needs).has(id) }
-    invariant every id, noted in @needs {
-      if _rest.has(id) {
-        noted == (old @needs)[id]
-      } else {
-        noted.follows((old @needs)[id], page, recipe)
-      }
-    }
-
-    if need.page == page { _ = need.held.add(recipe) }
-  }
+  for edit entry in @entries { entry.assume_heard(page, recipe) }
 }
 
 // Another car sent this to `target`, which spares this car from answering the same request.
 pub fn Neighbors.overhear(edit self, target: CarId, page: Size, recipe: Recipe) {
-  claim every id: CarId { @needs.has(id) == (old @needs).has(id) }
-  claim every id, need in @needs {
-    if id == target {
-      need.follows((old @needs)[id], page, recipe)
+  claim @entries.size == old @entries.size
+  claim every at, entry in @entries {
+    if entry.id == target {
+      entry.follows(old @entries[at], page, recipe)
     } else {
-      need == (old @needs)[id]
+      entry == old @entries[at]
     }
   }
 
-  if edit @needs.get(target) is some(need) and need.page == page { _ = need.held.add(recipe) }
+  if @position(target) is some(at) { @entries[at].assume_heard(page, recipe) }
+}
+
+spec fn Entry.follows(self, before: Entry, page: Int, recipe: Recipe) -> Bool {
+  @id == before.id and @need.value.follows(before.need.value, page, recipe)
+}
+
+fn Entry.assume_heard(edit self, page: Size, recipe: Recipe) {
+  claim @follows(old self, page, recipe)
+
+  if @need.page == page {
+    @need.edit_value(need => { _ = need.held.add(recipe) })
+  }
 }
 
 // Draws a fresh mixture that some neighbor appears to lack. The neighbor that's furthest behind
@@ -116,13 +156,14 @@ pub fn Neighbors.choose(self, download: Download, edit rng: Rng) -> Choice? {
 
   var best: Choice? = none, least = (Int.max_value(), 0)
   drawn = rng.next()
-  for target, need in @needs {
+  for entry in @entries {
     invariant if best is some(choice) { @is_useful(choice, download) }
 
+    need = entry.need
     progress = (Int(need.page), need.held.rank())
     if progress >= least { continue }
     pick = download.pages[need.page].span.pick_beyond(need.held, drawn) else continue
-    best = Choice { target, page: need.page, pick }
+    best = Choice { target: entry.id, page: need.page, pick }
     least = progress
   }
 

@@ -1,10 +1,10 @@
 import random
 import ./update { Release }
 
-fn need_of(page: Size, recipes: [Recipe]) -> Need {
+fn need_of(page: Size, recipes: [Recipe]) -> Frozen<Need> {
   var held = Span.new()
   for recipe in recipes { _ = held.add(recipe) }
-  Need { page, held }
+  Frozen.of(Need { page, held })
 }
 
 fn update_of(block_count: Size) -> Download {
@@ -47,16 +47,16 @@ test "a full table makes room for each newcomer, and in the end forgets the sile
   var neighbors = Neighbors.new()
   for id in 0..3 * table_size {
     neighbors.note(id, need_of(0, []))
-    expect neighbors.needs.has(id) and neighbors.needs.size == min(id + 1, table_size)
+    expect neighbors.position(id) is not none and neighbors.entries.size == min(id + 1, table_size)
   }
 
-  expect neighbors.needs.all((id, _) => id >= table_size)
+  expect neighbors.entries.all(entry => entry.id >= table_size)
 }
 
 test "a car remembers 64 neighbors" {
   var neighbors = Neighbors.new()
   for id in 0..100 { neighbors.note(id, need_of(0, [])) }
-  expect neighbors.needs.size == 64
+  expect neighbors.entries.size == 64
 }
 
 test "each mixture is drawn afresh, so that two cars seldom send the same one" {
@@ -93,7 +93,7 @@ test "the table keeps the same neighbors in the same order as a plain list" (see
       if found is some(at) { model[at] = (id, page) } else { model.push((id, page)) }
     }
 
-    expect neighbors.needs.map((noted, need) => (noted, need.page)) == model
+    expect neighbors.entries.map(entry => (entry.id, entry.need.page)) == model
   }
 
   expect evicted > 64
