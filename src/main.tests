@@ -613,3 +613,26 @@ test "one car in front updates more cars than it can remember, at a long range" 
       == CommandResult { stdout: expected }
   })
 }
+
+test "a car that's moved while a neighbor is answering it is still updated" with scenarios {
+  options = "--moves moves --front-rows 1 --range 1.5 --car-loss 0 --announcements 1"
+  with_tool(() => {
+    scenarios.write_file("lot", ".##.\n....\n")
+    scenarios.write_file("moves", "5000 arrive 2 1\n5001 move 2 1 2 4\n")
+    for seed in 1..=100 {
+      expect run_command("lot v1 {options} --seed {seed}").stdout.ends_with("Stranded cars: 0\n")
+    }
+  })
+}
+
+test "a car with an older version that's moved in the same way is updated too" with scenarios {
+  options = "--moves moves --front-rows 1 --range 1.5 --car-loss 0 --announcements 1"
+  with_tool(() => {
+    scenarios.write_file("lot", "###.\n....\n\n.\n")
+    scenarios.write_file("moves", "500 move 1 1 4 1\n5000 move 4 1 2 1\n5001 move 2 1 2 4\n")
+    for seed in 1..=100 {
+      summary = run_command("lot v1 v2 {options} --seed {seed}").stdout
+      expect summary.contains("version 1: 3 of 3") and summary.ends_with("Stranded cars: 0\n")
+    }
+  })
+}
