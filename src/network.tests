@@ -1,4 +1,4 @@
-import ./lot
+import ./lot { Spot }
 import ./moves as moves_file
 import ./plain_run { plain_run }
 import ./radio { Loss }
@@ -333,4 +333,47 @@ test "a run that's ended in the first slot of a stall has a plain run's outcome"
   }
 
   expect facts(network.outcome()) == facts(plain_run(parked, updates, settings, moves))
+}
+
+// One car is put out of reach before any second version, and another arrives there. Once the lot is
+// quiet, they're fetched and moved about within a few slots.
+fn hasty_moves(start: Lot, edit rng: Rng) -> List<Move> {
+  var spots = [Spot { row: 4, bay: 0 }, Spot { row: 4, bay: 2 }], slot = 5000
+  var moves: List<Move> = [
+    Move { slot: 500, action: :move(Spot { row: 0, bay: 0 }, spots[0]) },
+    Move { slot: 500, action: :arrive(spots[1]) },
+  ]
+
+  var parked = copy start
+  for move in moves { _ = parked.apply(move) }
+  for _ in 0..2 + rng.below(6) {
+    (which, to) = (rng.below(2), Spot { row: rng.below(2), bay: rng.below(5) })
+    move = Move { slot, action: :move(spots[which], to) }
+    _ = parked.apply(move) catch _ { continue }
+    moves.push(move)
+    spots[which] = to
+    slot += 1 + rng.below(2)
+  }
+
+  moves
+}
+
+test "with no loss, a car that's moved in haste decodes if it ends beside an updated car" (
+  seed: Int,
+) {
+  var rng = random.new(seed)
+  for _ in 0..200 {
+    front = List.filled_by(4, _ => if rng.chance(0.5) { "#" } else { "." }).join("")
+    parked = lot.parse("#{front}\n.....\n\n\n...")
+    updates = List.filled_by(1 + rng.below(2), _ => rng.bytes(1 + rng.below(3)))
+    usual = settings_with(seed: rng.below(1 << 32))
+    announcements = if rng.chance(0.8) { 1 } else { 2 }
+    settings = Settings { ..usual, announcements, release_gap: 1000 }
+    outcome = run(parked, updates, settings, hasty_moves(parked, edit rng))
+    for id, each_car in outcome.cars {
+      neighbors = outcome.lot.within(settings.conditions.range, id)
+      expect each_car.fate is :decoded(_)
+        or not neighbors.any(other => outcome.cars[other].fate is :decoded(_))
+    }
+  }
 }
