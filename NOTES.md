@@ -22,6 +22,8 @@
 11. What a car has spent is exactly `--mixture-cost` for each mixture that it sent, plus 1 for each of
     its other packets.
 12. Without `--mixture-cost`, a mixture costs 1 and no report shows what was spent.
+13. If cars lose no packets, a car that a `move` line has moved, and that has battery left, never ends
+    never told in range of an updated car that can still pay for a mixture.
 
 ## Other rules
 - Packets are lost, each listener's by itself, but never damaged or forged.

@@ -20,6 +20,7 @@ pub type Packet {
   pub readonly manifest: Manifest?,
   pub readonly need: Frozen<Need>?,
   pub readonly offer: Offer?,
+  pub readonly moved_in: Slot?,  // When its sender was last moved from one bay to another.
 }
   claim if @offer is some(offer) { offer.coded.manifest == @manifest }
 
@@ -35,8 +36,11 @@ pub type Car {
   announced: Size,
   has_news: Bool,   // It has heard something since it last found nothing to offer.
   has_moved: Bool,  // It has arrived or been moved, and wasn't just there from the start.
+  moved_in: Slot?,  // When it was last moved from one bay to another.
+  spoke_in: Slot,   // When it sent its last packet, if it has sent any.
 }
   claim @spent <= @budget
+  claim @timer.only_for is none or @has_decoded()
 
   // A car never gives up, whatever it hears. Other cars may be waiting for it.
   claim every pub method {
@@ -117,6 +121,8 @@ pub fn Car.new(id: CarId, budget: Size, announcements: Size, mixture_cost: Mixtu
     announced: 0,
     has_news: false,
     has_moved: false,
+    moved_in: none,
+    spoke_in: 0,
   }
 }
 
@@ -130,6 +136,15 @@ pub fn Car.settle_in(edit self, now: Slot) {
   @announced = 0
   @timer = Timer.stopped()
   @timer.hurry(now)
+}
+
+// The car has just been moved from another bay, where its old neighbors may still be answering it.
+pub fn Car.change_bay(edit self, now: Slot) {
+  claim @download == old @download and @spent == old @spent and @budget == old @budget
+  claim @neighbors.entries.size == 0 and @timer.is_due(now) and @moved_in == now
+
+  @settle_in(now)
+  @moved_in = now
 }
 
 // The newest version that it has heard of.
@@ -233,9 +248,11 @@ pub fn Car.hear(edit self, packet: Packet, now: Slot) -> Bool {
   if @download?.manifest != packet.manifest {
     @neighbors.note(packet.sender, Frozen.of(Need.everything()))
     @has_news = true
+    if @owes_a_word(packet) { @timer.remind(packet.sender, now) }
     return false
   }
 
+  @timer.call_off(packet.sender)
   @neighbors.note(packet.sender, packet.need)
   if packet.need is not none { @has_news = true }
   if packet.offer is some(offer) {
@@ -249,6 +266,12 @@ pub fn Car.hear(edit self, packet: Packet, now: Slot) -> Bool {
   // A car that has nothing starts to ask once there's a neighbor that could answer.
   if @timer.due is none and not @has_decoded() and packet.has_something() { @timer.hurry(now) }
   false
+}
+
+// The sender is behind, and hasn't heard this car since it was moved. It may never speak again, so
+// its entry in the table isn't enough: that can be forgotten, or met by an answer to its old bay.
+fn Car.owes_a_word(self, packet: Packet) -> Bool {
+  @has_decoded() and @may_relay() and packet.moved_in is some(slot) and slot > @spoke_in
 }
 
 // A car that has moved and has no version acts as if it had decoded one that's older than any.
@@ -342,7 +365,8 @@ pub fn Car.take_turn(edit self, now: Slot, edit rng: Rng) -> Packet? {
   }
 
   @spent += if offer is none { 1 } else { @mixture_cost }
-  Packet { sender: @id, manifest: @download?.manifest, need, offer }
+  @spoke_in = now
+  Packet { sender: @id, manifest: @download?.manifest, need, offer, moved_in: @moved_in }
 }
 
 fn Car.need(self) -> Frozen<Need>? {
@@ -355,7 +379,13 @@ fn Car.need(self) -> Frozen<Need>? {
 pub fn Car.report(self) -> Packet {
   claim result.reports_truly(self) and result.offer is none
 
-  Packet { sender: @id, manifest: @download?.manifest, need: @need(), offer: none }
+  Packet {
+    sender: @id,
+    manifest: @download?.manifest,
+    need: @need(),
+    offer: none,
+    moved_in: @moved_in,
+  }
 }
 
 // It would send a mixture if it got a turn.
@@ -365,7 +395,7 @@ fn Car.can_help(self, need: Need) -> Bool {
   @may_relay() and @download is some(download) and need.is_helped_by(download)
 }
 
-// Hearing this report would make it start on a version, begin to ask, or have a mixture to send.
+// Hearing this report would make it start on a version, or change what it's going to send.
 pub fn Car.is_stirred_by(self, report: Packet) -> Bool {
   if report.manifest is some(manifest) {
     if @is_behind(manifest) { return report.has_something() }
@@ -374,6 +404,7 @@ pub fn Car.is_stirred_by(self, report: Packet) -> Bool {
 
   if @download?.manifest != report.manifest { return @can_help(Need.everything()) }
   if @download is none { return false }
+  if @timer.only_for == report.sender { return true }
   if @timer.due is none and not @has_decoded() and report.has_something() { return true }
   report.need is some(need) and @can_help(need.value)
 }

@@ -290,14 +290,14 @@ fn newcomer(id: CarId, now: Slot = 0, budget: Size = 100) -> Car {
 test "a car that has decoded makes its announcements afresh when it's moved" {
   var car = car_with(0, source_of(1, "a"), [1])
   for now in [0, 32, 96].first_items(each(0..=3)) { _ = car.speak(now) }
-  car.settle_in(100)
+  car.change_bay(100)
   expect car.talk_alone() == [100, 132, 196]
 }
 
 test "a car that's moved partway through asks at once, and its gaps begin again" {
   var car = car_with(0, source_of(1, "ab"), [1], budget: 7)
   for now in [0, 32, 96] { _ = car.speak(now) }
-  car.settle_in(100)
+  car.change_bay(100)
   expect car.talk_alone() == [100, 132, 196, 324]
 }
 
@@ -306,7 +306,7 @@ test "a car that had only overheard a request asks once it's moved" {
   var far = Car.new(2, 100, 3)
   _ = asker.hear(full.speak(), 0)
   _ = far.hear(asker.speak(1), 1)
-  far.settle_in(50)
+  far.change_bay(50)
   expect far.speak(50).need?.value == Need { page: 0, held: Span.new() }
   expect far.talk_alone().size == 99
 }
@@ -315,16 +315,16 @@ test "a car that's moved forgets a neighbor that had asked" {
   source = source_of(1, "ab")
   var giver = car_with(0, source, [1, 2]), taker = car_with(1, source, [2])
   _ = giver.hear(taker.speak(), 0)
-  giver.settle_in(1)
+  giver.change_bay(1)
   expect giver.speak(1).offer is none
 }
 
 test "a car with no version announces that after each move, while its battery lasts" {
   var car = newcomer(0, now: 10, budget: 5)
   expect car.talk_alone() == [10, 42, 106]
-  car.settle_in(500)
+  car.change_bay(500)
   expect car.talk_alone() == [500, 532]
-  car.settle_in(900)
+  car.change_bay(900)
   expect car.talk_alone().is_empty()
 }
 
@@ -358,4 +358,72 @@ test "a newcomer that first hears a later page asks for the first at once" {
   _ = car.talk_alone()
   expect car.hear_mixture(source_of(1, "x".repeat(65)).mix(1, 1), 1000)
   expect car.speak(1000).need?.value == Need { page: 0, held: Span.new() }
+}
+
+// It has decoded and made its announcements, the last of them in slot 96.
+fn silent_car(id: CarId, source: Download, mixture_cost: MixtureCost = 1) -> Car {
+  var car = car_with(id, source, [1], mixture_cost: mixture_cost)
+  _ = car.talk_alone()
+  car
+}
+
+fn moved_car(id: CarId, now: Slot) -> Car {
+  var car = Car.new(id, 100, 1)
+  car.change_bay(now)
+  car
+}
+
+// The car hears a packet, and then another car's answer to it, which is returned.
+fn Car.hear_answered(edit self, packet: Packet, source: Download, now: Slot) -> Packet {
+  var other = silent_car(999, source)
+  _ = other.hear(packet, now)
+  answer = other.speak(now)
+  _ = @hear(packet, now)
+  _ = @hear(answer, now)
+  answer
+}
+
+test "a moved car that another seems to have answered is sent a report, unless it says it has begun" {
+  source = source_of(1, "a")
+  var car = silent_car(0, source), moved = moved_car(1, 200)
+  answer = car.hear_answered(moved.speak(200), source, 200)
+  if each(true, false) {
+    expect moved.hear(answer, 201)
+    _ = car.hear(moved.speak(202), 202)
+    expect car.talk_alone().is_empty()
+  } else {
+    expect car.talk_alone() == [232]
+  }
+}
+
+test "one moved car's catching up doesn't call off a report that another needs" {
+  source = source_of(1, "a")
+  var car = silent_car(0, source), moved = [moved_car(1, 200), moved_car(2, 200)]
+  _ = car.hear_answered(moved[0].speak(200), source, 200)
+  answer = car.hear_answered(moved[1].speak(201), source, 201)
+  edit lucky = moved[each(0, 1)]
+  expect lucky.hear(answer, 202)
+  _ = car.hear(lucky.speak(203), 203)
+  expect car.talk_alone() == [232]
+}
+
+test "a moved car is sent a report even if a crowd pushes it out of the table" {
+  source = source_of(1, "a")
+  var car = silent_car(0, source), moved = moved_car(1, 200)
+  _ = car.hear(moved.speak(200), 200)
+  for id in 2..100 {
+    var arrival = newcomer(id)
+    _ = car.hear_answered(arrival.speak(201), source, 201)
+  }
+
+  expect not car.has_offer() and car.talk_alone() == [232]
+}
+
+test "no report is owed to an arrival, to a car that was there to hear, or by one that can't relay" {
+  source = source_of(1, "a")
+  var (behind, cost) =
+    each((newcomer(1, now: 200), 1), (moved_car(1, 96), 1), (moved_car(1, 200), 98))
+  var car = silent_car(0, source, cost)
+  _ = car.hear_answered(behind.speak(200), source, 200)
+  expect car.talk_alone().is_empty()
 }

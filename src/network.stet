@@ -290,9 +290,11 @@ fn Network.make_move(edit self) {
     @turns.push(none)
     @traffic.push(Traffic {})
     @timesheet.add_car(@now)
+    @cars[id].settle_in(@now)
+  } else {
+    @cars[id].change_bay(@now)
   }
 
-  @cars[id].settle_in(@now)
   @turns[id] = @cars[id].next_turn()
 }
 

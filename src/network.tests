@@ -317,6 +317,15 @@ test "the slots that a run takes don't grow with its budget" (hardship: Hardship
 type TenthsOfBay = Int where 0 <= it <= 40
 
 // A run looks for a stall only now and then, which could hide one that's declared too soon.
+fn run_to_first_stall(lot: Lot, updates: [List<u8>], settings: Settings, moves: [Move]) -> Outcome {
+  var network = Network.new(lot, updates, settings, moves)
+  while network.step() {
+    if network.is_stalled() { network.count_last_reports() }
+  }
+
+  network.outcome()
+}
+
 test "a run that's ended in the first slot of a stall has a plain run's outcome" (
   scene: Scene,
   range: TenthsOfBay,
@@ -327,12 +336,8 @@ test "a run that's ended in the first slot of a stall has a plain run's outcome"
   conditions = Conditions { ..usual.conditions, range: F64(range) / 10.0 }
   settings = Settings { ..usual, conditions, announcements }
   moves = if has_moves { scene.moves(parked) } else { [] }
-  var network = Network.new(parked, updates, settings, moves)
-  while network.step() {
-    if network.is_stalled() { network.count_last_reports() }
-  }
-
-  expect facts(network.outcome()) == facts(plain_run(parked, updates, settings, moves))
+  expect facts(run_to_first_stall(parked, updates, settings, moves))
+    == facts(plain_run(parked, updates, settings, moves))
 }
 
 // One car is put out of reach before any second version, and another arrives there. Once the lot is
@@ -358,22 +363,36 @@ fn hasty_moves(start: Lot, edit rng: Rng) -> List<Move> {
   moves
 }
 
+fn hasty_inputs(edit rng: Rng, loss: Loss) -> (Lot, List<List<u8>>, Settings, List<Move>) {
+  front = List.filled_by(4, _ => if rng.chance(0.5) { "#" } else { "." }).join("")
+  parked = lot.parse("#{front}\n.....\n\n\n...")
+  updates = List.filled_by(1 + rng.below(2), _ => rng.bytes(1 + rng.below(3)))
+  usual = settings_with(loss: loss, seed: rng.below(1 << 32))
+  announcements = if rng.chance(0.8) { 1 } else { 2 }
+  settings = Settings { ..usual, announcements, release_gap: 1000 }
+  (parked, updates, settings, hasty_moves(parked, edit rng))
+}
+
 test "with no loss, a car that's moved in haste decodes if it ends beside an updated car" (
   seed: Int,
 ) {
   var rng = random.new(seed)
   for _ in 0..200 {
-    front = List.filled_by(4, _ => if rng.chance(0.5) { "#" } else { "." }).join("")
-    parked = lot.parse("#{front}\n.....\n\n\n...")
-    updates = List.filled_by(1 + rng.below(2), _ => rng.bytes(1 + rng.below(3)))
-    usual = settings_with(seed: rng.below(1 << 32))
-    announcements = if rng.chance(0.8) { 1 } else { 2 }
-    settings = Settings { ..usual, announcements, release_gap: 1000 }
-    outcome = run(parked, updates, settings, hasty_moves(parked, edit rng))
+    (parked, updates, settings, moves) = hasty_inputs(edit rng, 0.0)
+    outcome = run(parked, updates, settings, moves)
     for id, each_car in outcome.cars {
       neighbors = outcome.lot.within(settings.conditions.range, id)
       expect each_car.fate is :decoded(_)
         or not neighbors.any(other => outcome.cars[other].fate is :decoded(_))
     }
+  }
+}
+
+test "a report that may yet be called off isn't counted in a stall" (seed: Int) {
+  var rng = random.new(seed)
+  for _ in 0..10 {
+    (parked, updates, settings, moves) = hasty_inputs(edit rng, 0.3)
+    expect facts(run_to_first_stall(parked, updates, settings, moves))
+      == facts(plain_run(parked, updates, settings, moves))
   }
 }

@@ -52,7 +52,7 @@ pub fn plain_run(lot: Lot, updates: [List<u8>], settings: Settings, moves: [Move
     }
 
     for move in moves {
-      if move.slot == world.now { world.make(move, settings) }
+      if move.slot == world.now { world.make(move, on_air?.on_air.manifest.version, settings) }
     }
 
     world.let_cars_send()
@@ -69,7 +69,7 @@ pub fn plain_run(lot: Lot, updates: [List<u8>], settings: Settings, moves: [Move
   }
 }
 
-fn World.make(edit self, move: Move, settings: Settings) {
+fn World.make(edit self, move: Move, newest: Version?, settings: Settings) {
   id = @lot.apply(move)
   @radio = Radio.new(@lot, settings.conditions)
   match move.action {
@@ -77,7 +77,12 @@ fn World.make(edit self, move: Move, settings: Settings) {
       @cars.push(Car.new(id, settings.budget, settings.announcements, settings.mixture_cost))
       @cars[id].settle_in(@now)
     }
-    :move(_, _) => @cars[id].settle_in(@now)
+    // The slot of a move may matter only if the car hasn't started on the newest version released.
+    :move(_, _) => if @cars[id].version() == newest {
+      @cars[id].settle_in(@now)
+    } else {
+      @cars[id].change_bay(@now)
+    }
     :leave(_) => {}
   }
 }
