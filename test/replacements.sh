@@ -34,3 +34,16 @@ Stranded cars: 744
   out of reach: 24 (row 13, bay 62; row 13, bay 63; row 13, bay 64; row 13, bay 65; row 13, bay 66; ...)
   left early: 720 (row 13, bay 62; row 13, bay 63; row 13, bay 64; row 13, bay 65; row 13, bay 66; ...)
 END
+
+# With a small lot and a one-byte update there's little else to do, so any work for each car that
+# has left, in each slot or each move, would take minutes. The cars pass through slowly, too fast to
+# be served, or all in one slot, and either hear the transmitter, depend on others, or stall.
+printf '####\n####\n####\n' > small
+printf a > byte
+for gap in 1000 1 0; do
+  replacements small 200000 $gap > moves
+  for options in '--front-rows 3' '--front-rows 1' '--front-rows 1 --mixture-cost 99 --budget 20'; do
+    run_within $((seconds + 5)) small byte --moves moves $options
+    expect_text ' of 200012 cars'
+  done
+done
