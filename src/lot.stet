@@ -17,8 +17,14 @@ pub type Lot {
   pub readonly rows: List<List<CarId?>>,  // They may differ in length.
   pub readonly spots: List<Spot>,         // Each car's last bay.
   pub readonly stays: List<Stay>,
+  // The cars that haven't left, in rising order. Work that's repeated goes by this, since far more
+  // cars may pass through a lot than it holds.
+  pub readonly present: List<CarId>,
 }
   claim @stays.size == @spots.size
+  claim every id: CarId {
+    @present.has(id) == (id < @stays.size and @stays[id].left is none)
+  }
 
   // A car stands in its last bay until it leaves, and in no other.
   claim every id, spot in @spots {
@@ -89,7 +95,8 @@ pub fn parse(layout: Str) -> Lot {
   }
 
   if spots.is_empty() { fail LayoutError.no_cars }
-  Lot { rows, spots, stays: List.filled(spots.size, Stay {}) }
+  present: List<CarId> = List.filled_by(spots.size, id => id)
+  Lot { rows, spots, stays: List.filled(spots.size, Stay {}), present }
 }
 
 pub fn Lot.is_parked(self, id: CarId) -> Bool { @stays.get(id) is some(stay) and stay.left is none }
@@ -141,12 +148,14 @@ pub fn Lot.apply(edit self, move: Move) -> CarId {
       @rows[to.row][to.bay] = id
       @spots.push(to)
       @stays.push(Stay { arrived: move.slot })
+      @present.push(id)
       id
     }
     :leave(from) => {
       id = @occupant(from) else fail BayError.empty(from)
       @rows[from.row][from.bay] = none
       @stays[id].left = move.slot
+      @present.retain(other => other != id)
       id
     }
     :move(from, to) => {
@@ -205,10 +214,5 @@ pub fn Lot.within(self, range: Range, id: CarId) -> List<CarId> {
 pub fn Lot.in_front(self, row_count: Size) -> List<CarId> {
   claim every id: CarId { result.has(id) == @is_in_front(row_count, id) }
 
-  var found = List<CarId>()
-  for id, spot in @spots {
-    if spot.row < row_count and @is_parked(id) { found.push(id) }
-  }
-
-  found
+  @present.filter(id => @spots[id].row < row_count)
 }

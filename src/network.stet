@@ -217,8 +217,8 @@ fn Network.step(edit self) -> Bool {
   }
 
   var contenders = List<CarId>()
-  for id, turn in @turns {
-    if turn is some(due) and due <= @now { contenders.push(id) }
+  for id in @radio.lot.present {
+    if @turns[id] is some(due) and due <= @now { contenders.push(id) }
   }
 
   @rng.shuffle(edit contenders)
@@ -231,7 +231,7 @@ fn Network.step(edit self) -> Bool {
   @now += 1
 
   // Looking for a stall can cost as much as a report from every car, so it's done no more often.
-  if @recent_reports >= @cars.size {
+  if @recent_reports >= @radio.lot.present.size {
     @recent_reports = 0
     if @is_stalled() { @count_last_reports() }
   }
@@ -251,8 +251,7 @@ fn Network.is_stalled(self) -> Bool {
 fn Network.count_last_reports(edit self) {
   claim @leaves_the_gone_alone(old self)
 
-  for id in 0..@cars.size {
-    if not @radio.lot.is_parked(id) { continue }
+  for id in @radio.lot.present {
     @traffic[id].reports += @cars[id].send_last_reports()
     @turns[id] = none
   }
@@ -302,8 +301,8 @@ fn Network.next_busy_slot(self) -> Slot? {
   if @is_transmitter_needed() { return @now }
   var earliest = @next_release()
   if @next_move() is some(slot) { earliest = min(slot, earliest else slot) }
-  for turn in @turns {
-    due = turn else continue
+  for id in @radio.lot.present {
+    due = @turns[id] else continue
     if due <= @now { return @now }
     earliest = min(due, earliest else due)
   }

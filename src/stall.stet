@@ -7,7 +7,7 @@ import ./radio { Radio }
 // No car has a mixture to send, and no report that's still to come would stir a car that can hear
 // it. That lasts until a move or the transmitter brings something new.
 pub fn is_stalled(cars: [Car], radio: Radio) -> Bool {
-  present = cars.filter_map(parked => if radio.lot.is_parked(parked.id) { parked.id } else { none })
+  present = radio.lot.present
   not present.any(id => cars[id].has_offer()) and not present.any(id => may_stir(cars, radio, id))
 }
 
