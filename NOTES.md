@@ -1,9 +1,9 @@
 # Notes
 
 ## Open questions about the spec
-- Is a car at its battery limit when it has something left, but too little for a mixture? Here it isn't,
-  since it can still report. So with a large `--mixture-cost`, cars can be stranded behind neighbors
-  that aren't counted as at their limit.
+- Should rule 13 cover an arrival that no `move` line moves? It doesn't, since those reports had to stay
+  as they were. With no loss, such a car can be missed only if its updated neighbors' tables are full, so
+  that they forget it before they get a turn.
 
 ## Rules that must always hold
 1. An update that a car decodes matches the original byte for byte.
@@ -37,7 +37,7 @@
 - Every packet that a car sends counts against its budget, whether or not anybody hears or stores it.
   Listening is free.
 - A car sends a mixture only if it can pay for all of it. One that can't still asks and announces as
-  usual, and doesn't otherwise answer requests. A cost above the budget is allowed, and then no car relays.
+  usual, and corrects a sender, but doesn't answer requests. A cost above the budget is allowed, and then no car relays.
 - The budget is for a car's whole stay, and not for each version. A car that gets no answer spends all
   of it on asking.
 - A car drops an old version as soon as it hears the transmitter, or a neighbor, that has some of a newer.
@@ -48,9 +48,11 @@
   doubling gaps of up to 512.
 - Until it has decoded, a car keeps the last tenth of its budget for asking, and sends no mixture that
   would take any of it.
-- A car that has decoded says so in `--announcements` packets, and after that only answers requests,
-  until it's moved.
-- A car is at its battery limit once it has spent all of its budget. It still listens, and may still decode.
+- A car that has decoded says so in `--announcements` packets, mixtures included. README.md lists the
+  five cases in which it speaks after that. Before then, a mixture that was meant for it only brings its
+  next announcement forward.
+- A car is at its battery limit once it has spent all of its budget, and not while it has something left
+  but too little for a mixture. It still listens, and may still decode.
 - A car remembers 64 neighbors. One that it forgets is remembered again when it next asks.
 - A car that has just arrived or moved forgets its neighbors. Battery permitting, it speaks as soon as
   the air is free, and its gaps begin again at 32 slots. If it has decoded, it makes its announcements

@@ -91,12 +91,25 @@ it isn't at its battery limit until it has nothing left, though it can't help it
   A chain begins at the transmitter or at a car that has started on that version, in the lot as it ends.
 
 Links and batteries aren't always enough. A car asks for a version only after it hears a neighbor that
-has some of it, and a car that has decoded says so just `--announcements` times. A car that misses all
-of those packets stays stranded with battery to spare, and so do the cars that depend on it. It's never
+has some of it, and a car that has decoded soon falls silent, as the next section says. A car that misses
+all of its packets stays stranded with battery to spare, and so do the cars that depend on it. It's never
 told, and keeps any older version. But a car that has no version at all, and hasn't arrived or moved,
 starts on one if it overhears a request for it, so it ends incomplete without having asked. With 30 rows
 of one car, a 2,000-byte update and `--range 1 --car-loss 0.8 --seed 8`, 28 cars are never told. With
 `--announcements 40`, all 30 decode.
+
+## When a decoded car speaks
+Every packet that it sends says that it has decoded. It goes on until it has sent `--announcements`
+packets, mixtures included. After that, battery permitting, it speaks again in just these cases:
+- A neighbor appears to lack something, because it has asked, or has spoken with an older version or
+  none. The car sends it mixtures, if it can pay for them.
+- It hears a mixture of its version that was meant for it, so the sender thinks that it still lacks
+  something. It says otherwise as soon as the air is free, in one packet for all that it has heard by then.
+- It can pay for a mixture, and hears a car with an older version or none, which a `move` line has moved
+  since it last spoke. If it has sent nothing 32 slots later, it sends one report. That's called off
+  if there was only one such car, and it's heard to have started on this version.
+- It's moved, and makes its announcements afresh.
+- It starts on a newer version, and so is no longer decoded.
 
 ## How it works
 An update is cut into pages of 64 blocks, and a mixture combines blocks of one page. Every packet that

@@ -41,6 +41,7 @@ pub type Car {
 }
   claim @spent <= @budget
   claim @timer.only_for is none or @has_decoded()
+  claim @timer.due is none or @download is not none or @has_moved
 
   // A car never gives up, whatever it hears. Other cars may be waiting for it.
   claim every pub method {
@@ -227,6 +228,24 @@ pub fn Car.hear(edit self, packet: Packet, now: Slot) -> Bool {
     } else {
       not @neighbors.has(packet.sender)
     }
+  }
+
+  // Once a decoded car has fallen silent, just two things make it plan a report of that version: a
+  // mixture that was meant for it, and a car that's behind and has been moved since it last spoke.
+  claim if old @download is some(held) and held.is_complete() and old @timer.due is none {
+    if packet.manifest == held.manifest {
+      (@timer.due is not none) == (packet.offer?.target == @id)
+    } else if (packet.manifest?.version else -1) < held.manifest.version {
+      (@timer.due is not none)
+        == (packet.moved_in is some(slot)
+          and slot > @spoke_in
+          and @spent + @mixture_cost <= @budget)
+    }
+  }
+
+  // A planned report is dropped only if it was for the sender alone, and that has caught up.
+  claim if old @timer.due is not none and @timer.due is none {
+    old @timer.only_for == packet.sender and packet.manifest == @download?.manifest
   }
 
   // No record of an older version outlives it.

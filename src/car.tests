@@ -427,3 +427,29 @@ test "no report is owed to an arrival, to a car that was there to hear, or by on
   _ = car.hear_answered(behind.speak(200), source, 200)
   expect car.talk_alone().is_empty()
 }
+
+// A mixture for car 0, from a car that has heard it say that it has no version.
+fn stale_offer(source: Download) -> Packet {
+  var sender = silent_car(1, source), earlier = newcomer(0)
+  _ = sender.hear(earlier.speak(), 0)
+  sender.speak()
+}
+
+test "a decoded car corrects a sender with one report, or with its next announcement" {
+  source = source_of(1, "a")
+  var silent = silent_car(0, source, mixture_cost: each(1, 1000))
+  for _ in 0..each(1, 2) { _ = silent.hear(stale_offer(source), 200) }
+  expect silent.talk_alone() == [200]
+
+  var announcing = car_with(0, source, [1])
+  _ = announcing.speak()
+  _ = announcing.hear(stale_offer(source), 5)
+  expect announcing.talk_alone() == [5, 69]
+}
+
+test "a mixture that a decoded car sends counts as one of its announcements" {
+  source = source_of(1, "a")
+  var car = car_with(0, source, [1]), arrival = newcomer(1)
+  _ = car.hear(arrival.speak(), 0)
+  expect car.speak().offer is not none and car.talk_alone().size == 2
+}

@@ -636,3 +636,19 @@ test "a car with an older version that's moved in the same way is updated too" w
     }
   })
 }
+
+test "a decoded car speaks once more if it's sent a mixture that was meant for it" with scenarios {
+  expected = """
+    row,bay,fate,slots,useful,redundant,unheard,reports,arrived,left
+    1,1,decoded,1,0,1,0,1,,
+    1,2,decoded,1,0,0,0,3,5000,
+
+    """
+
+  options = "--transmitter-loss 0 --car-loss 0.5 --announcements 1 --seed 29 --format csv"
+  with_tool(() => {
+    scenarios.write_file("lot", "#.\n")
+    scenarios.write_file("moves", "5000 arrive 1 2\n")
+    expect run_command("lot v1 --moves moves {options}") == CommandResult { stdout: expected }
+  })
+}
