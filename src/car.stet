@@ -248,6 +248,12 @@ pub fn Car.hear(edit self, packet: Packet, now: Slot) -> Bool {
     old @timer.only_for == packet.sender and packet.manifest == @download?.manifest
   }
 
+  // A stall rests on this. A report that doesn't stir it leaves what it holds and plans as they
+  // were.
+  claim if packet.offer is none and not (old self).is_stirred_by(packet) {
+    @download == old @download and @timer == old @timer and @announced == old @announced
+  }
+
   // No record of an older version outlives it.
   claim if @version() != (old self).version() {
     every entry in @neighbors.entries { entry.id == packet.sender }
@@ -421,7 +427,10 @@ pub fn Car.is_stirred_by(self, report: Packet) -> Bool {
     if @download is none { return true }
   }
 
-  if @download?.manifest != report.manifest { return @can_help(Need.everything()) }
+  if @download?.manifest != report.manifest {
+    return @can_help(Need.everything()) or @owes_a_word(report)
+  }
+
   if @download is none { return false }
   if @timer.only_for == report.sender { return true }
   if @timer.due is none and not @has_decoded() and report.has_something() { return true }

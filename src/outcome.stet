@@ -38,7 +38,7 @@ pub fn Fate.time(self) -> Slot? {
 }
 
 pub fn Traffic.count_mixture(edit self, heard: Size, stored: Size) {
-  claim @total() == (old self).total() + 1
+  claim @mixtures() == (old self).mixtures() + 1 and @reports == old @reports
 
   if stored > 0 { @useful += 1 } else if heard > 0 { @redundant += 1 } else { @unheard += 1 }
 }
