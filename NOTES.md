@@ -61,6 +61,7 @@
   one, it and its neighbors act as if it had decoded a version older than any, but neighbors with no
   version ignore it.
 - A car that has left does nothing more. Nobody is told that a neighbor has gone.
+- A packet says in which slot a `move` line last moved its sender. An arrival doesn't count as one.
 - A run ends when the last move has been made and nobody has anything more to send. There's no time
   limit, so a loss rate just under 1 makes a long run.
 - An empty update is refused. So is a layout with no cars, even if some would arrive.

@@ -36,10 +36,23 @@ or a space is an empty bay. Each file after it is one version of the update, old
     tmp/main examples/port.txt tmp/v1 --format csv                             # a line for each car
     tmp/main --help                                                            # every option and its default
 
-It exits with 0 even if cars are stranded, with 2 for bad input, and with 3 if output was lost.
-5,000 cars and a 32 KB update take about 5 seconds and 250 MB. Every car holds real bytes, so both
+It exits with 0 even if cars are stranded, with 2 for bad input, and with 3 if output was lost. It also
+exits with 2 and no report if `--budget` is so large that the cars' reports add up to more than 2^63 - 1.
+csv has no totals, so it isn't refused for that.
+
+## How long it takes
+5,000 cars and a 32 KB update take about 3 seconds and 200 MB. Every car holds real bytes, so both
 grow with the number of cars times the update's size. A longer `--range` or a smaller `--block-size`
-raises both too: if those 5,000 cars all hear each other, it's about 20 seconds and 800 MB.
+raises both too: if those 5,000 cars all hear each other, it's about 10 seconds and 750 MB. The time then
+goes by the packets, and there are more if few cars hear the transmitter. With 10 in front it's about 30
+seconds, and with one it's nearly 3 minutes. A 1 MiB update at `--range 6` takes about 2 minutes.
+
+A lot has stalled once no car can gain anything more. Its remaining reports are then counted and not
+simulated, with the same result, so it takes no longer than a lot that decodes, whatever the budget. If
+the 200 cars in front of those 5,000 leave in slot 100, that's about 2 seconds.
+
+A stall with a move or a release still to come is simulated packet by packet until then, which can take
+minutes. So is a lot in which a car might yet hear something new, however unlikely the losses make that.
 
 ## Moving cars
 `--moves FILE` lets cars arrive, move and leave during the run. Each line is blank, or one of:
@@ -61,8 +74,11 @@ Then nothing is simulated, and the message names the first such line.
 
 The report counts every car that was ever in the lot, the layout's first and then the arrivals, and
 names each by its last bay. The map shows the lot as it ends, and csv gains the columns `arrived` and
-`left`. Moving each of 5,000 cars once adds about a second, or about 10 if each has thousands in range.
-If they all hear each other and all leave, that adds about 40.
+`left`. Moving each of 5,000 cars once adds about 2 seconds, or about 15 if each has thousands in range.
+If they all hear each other and all leave, that adds about 75.
+
+Cars that have left don't slow the run, but they still take memory. In the example port, replacing 2,500
+cars takes about 2 seconds and 100 MB, and replacing 20,000 about 17 seconds and 700 MB.
 
 ## What a mixture costs
 Each packet takes 1 from its sender's `--budget`, so big blocks look free. With `--mixture-cost N`, a
@@ -118,8 +134,8 @@ car mixes something new for the neighbor that's furthest behind, and supposes th
 that neighbor says otherwise. A car that has just arrived or moved says at once what it has, even if
 that's nothing.
 
-src/car.stet has the rules that a car follows, src/page.stet the coding, and src/network.stet the
-simulation. NOTES.md has the smaller rules.
+src/car.stet has the rules that a car follows, src/page.stet the coding, src/network.stet the
+simulation, and src/stall.stet the test for a stall. NOTES.md has the smaller rules.
 
 ## What's proved, and what's tested
 Proved of a run, for every layout, list of updates, list of moves and pattern of losses:
@@ -156,6 +172,10 @@ moved. It's only tested that the simulation gives it those packets and turns, an
 - It believes a neighbor's report of the same version, and drops its old beliefs when it starts on a
   newer one. Its other beliefs, such as what a neighbor on an older version lacks, are only tested.
 - Until it has decoded, it sends no mixture that takes any of the last tenth of its budget, rounded down.
+- Once it has decoded and fallen silent, a packet that isn't of a newer version makes it plan a report
+  exactly in the second and third cases under "When a decoded car speaks". When it sends that is only tested.
+- A report that the test for a stall takes to be harmless changes nothing that it holds, nor the reports
+  that it has planned. That it leads to no mixture is only tested.
 
 The proofs begin once the files have been read, and end before the report is put into words. They don't
 say that any car ever sends or decodes, or that a run ends without a panic.
@@ -167,10 +187,13 @@ doesn't allow.
 Only tested:
 - With battery to spare and no moves, every car in reach decodes if cars lose no packets. With losses,
   every car that asks decodes some version. The limit under "Reading the report" applies otherwise.
-- The decoding times, the kinds of useless mixtures, the transmitter's count, and that each packet is
-  delivered once. These are compared with a slow, plain run (src/plain_run.tests) on generated lots.
+- If cars lose no packets, a car that a `move` line has moved, and that has battery left, never ends never
+  told in range of an updated car that can still pay for a mixture.
+- The decoding times, the kinds of useless mixtures, the transmitter's count, that each packet is
+  delivered once, and that counting a stall's reports gives what simulating them would. These are compared
+  with a slow, plain run (src/plain_run.tests) on generated lots.
 - That each move is made in its slot, and the slots in which a car arrived and left.
 - When a car speaks, that it does send a mixture that it can pay for, and which neighbor it serves first.
 - The radio's losses and sharing of slots, that a run ends, and that the same inputs give the same report.
 - Reading the layout, the update files, the moves and the options, and the report's text. That includes
-  finding the most that one car spent, and that a mixture costs 1 without `--mixture-cost`.
+  finding the most that one car spent, refusing a total that's too large, and that a mixture costs 1 without `--mixture-cost`.
