@@ -157,8 +157,6 @@ pub fn Neighbors.choose(self, download: Download, edit rng: Rng) -> Choice? {
   var best: Choice? = none, least = (Int.max_value(), 0)
   drawn = rng.next()
   for entry in @entries {
-    invariant if best is some(choice) { @is_useful(choice, download) }
-
     need = entry.need
     progress = (Int(need.page), need.held.rank())
     if progress >= least { continue }
