@@ -1,41 +1,44 @@
 // These tests run the real main on a simulated machine.
 import server/scenarios { CommandResult, run_command, start_command }
 
+// With these options one row hears the transmitter, and a car hears only those right beside it.
+const short_reach = "--front-rows 1 --range 1"
+
+// With these no car's packet is lost, but a car that has decoded falls silent almost at once.
+const one_announcement = "--front-rows 1 --range 1.5 --car-loss 0 --announcements 1"
+
+// No test overwrites these files.
 fn with_tool(scene: fn()) {
   scenarios.run(
     main,
     autostart: false,
-    files: [("line", "#\n#\n#\n"), ("typo", "#\n#o\n"), ("empty", ""), ("v1", "a"), ("v2", "xyz")],
+    files: [("line", "#\n#\n#\n"), ("empty", ""), ("v1", "a"), ("v2", "b"), ("three_bytes", "xyz")],
     scene,
   )
+}
+
+// Runs the tool on that layout, with a file of those moves if there's one.
+fn run_lot(layout: Str, arguments: Str, moves: Str? = none) -> CommandResult {
+  scenarios.write_file("lot", layout)
+  lines = moves else return run_command("lot {arguments}")
+  scenarios.write_file("moves", lines)
+  run_command("lot {arguments} --moves moves")
+}
+
+fn run_lossless(
+  layout: Str,
+  arguments: Str,
+  moves: Str? = none,
+  reach: Str = short_reach,
+) -> CommandResult {
+  run_lot(layout, "{arguments} {reach} --transmitter-loss 0 --car-loss 0", moves)
 }
 
 fn refusal(message: Str) -> CommandResult {
   CommandResult { exit_code: 2, stderr: "lotmix: {message}\n" }
 }
 
-test "one block reaches the end of a line of cars" with scenarios {
-  expected = """
-    Decoding times, in slots from each release
-      version 1: 3 of 3 cars; first 1, median 4, 90% 7, last 7
-
-    Transmissions
-      transmitter: 1 mixtures, 0 useless (0 redundant, 0 unheard)
-      cars: 2 mixtures, 0 useless (0 redundant, 0 unheard)
-      mixtures sent before decoding: 0
-      reports with no mixture: 24
-      most from one car: 9
-      cars at their battery limit: 0
-
-    Stranded cars: 0
-
-    """
-
-  with_tool(() => {
-    expect run_command("line v1 --front-rows 1 --range 1 --transmitter-loss 0 --car-loss 0")
-      == CommandResult { stdout: expected }
-  })
-}
+// ---- Options and output ----
 
 test "each option reaches the simulation" with scenarios {
   with_tool(() => {
@@ -43,12 +46,13 @@ test "each option reaches the simulation" with scenarios {
     expect run_command("line v1 --car-loss 1").stdout.contains("out of reach: 1 (row 3, bay 1)")
     expect run_command("line v1 --range 0.5").stdout.contains("out of reach: 1 (row 3, bay 1)")
     expect run_command("line v1 --transmitter-loss 1").stdout.contains("Stranded cars: 3")
-    expect run_command("line v1 v2").stdout.contains("version 1: 3 of 3")
-    expect run_command("line v1 v2 --release-gap 0").stdout.contains("version 1: 0 of 3")
+    expect run_command("line v1 three_bytes").stdout.contains("version 1: 3 of 3")
+    expect run_command("line v1 three_bytes --release-gap 0").stdout.contains("version 1: 0 of 3")
     expect run_command("line v1 --range 0 --announcements 3").stdout.contains("one car: 3\n")
     expect run_command("line v1 --format csv").stdout.starts_with("row,bay,")
-    expect run_command("line v2 --block-size 1") != run_command("line v2")
-    expect run_command("line v2 --block-size 1 --seed 2") != run_command("line v2 --block-size 1")
+    expect run_command("line three_bytes --block-size 1") != run_command("line three_bytes")
+    expect run_command("line three_bytes --block-size 1 --seed 2")
+      != run_command("line three_bytes --block-size 1")
   })
 }
 
@@ -74,10 +78,9 @@ test "the files, in their order, and the options' exact values are what's simula
     + if cost is some(given) { " --mixture-cost {given}" } else { "" }
   format = each(report.Format.all)
   with_tool(() => {
-    scenarios.write_file("lot", layout)
     scenarios.write_file("first", first)
     scenarios.write_file("second", second)
-    expect run_command("lot first second {options} --format {format.name}")
+    expect run_lot(layout, "first second {options} --format {format.name}")
       == CommandResult { stdout: report.render(format, outcome, has_cost: cost is not none) }
   })
 }
@@ -95,13 +98,23 @@ test "an option that's left out has its documented default" with scenarios {
   })
 }
 
+test "a reader that goes away, as head does, ends the tool quietly" with scenarios {
+  with_tool(() => {
+    process = start_command("line v1 --format csv")
+    process.close_output()
+    expect process.wait_for_exit(1m) == 141
+  })
+}
+
+// ---- Input that's refused ----
+
 test "bad input is refused" with scenarios {
   with_tool(() => {
     expect run_command("nowhere v1") == refusal("\"nowhere\": no such file or folder")
     expect run_command("empty v1") == refusal("empty: the lot has no cars")
     expect run_command("line v1 empty") == refusal("empty: the update is empty")
-    expect run_command("typo v1")
-      == refusal("typo: row 2, bay 2: expected # for a car, or . or a space for an empty bay")
+    expect run_lot("#\n#o\n", "v1")
+      == refusal("lot: row 2, bay 2: expected # for a car, or . or a space for an empty bay")
     expect run_command("line").exit_code == 2
     for option in ["car-loss=1.5", "car-loss=nan", "range=-1", "budget=-1", "block-size=0"] {
       expect run_command("line v1 --{option}").exit_code == 2
@@ -109,11 +122,90 @@ test "bad input is refused" with scenarios {
   })
 }
 
-test "a reader that goes away, as head does, ends the tool quietly" with scenarios {
+test "a layout with no cars is refused, even if some would arrive" with scenarios {
   with_tool(() => {
-    process = start_command("line v1 --format csv")
-    process.close_output()
-    expect process.wait_for_exit(1m) == 141
+    expect run_lossless(".", "v1", moves: "0 arrive 1 1") == refusal("lot: the lot has no cars")
+  })
+}
+
+test "a bad file of moves is refused, by its name and its first bad line" with scenarios {
+  moves = "5 move 1 1 2 1\n\n5 arrive 1 1\n9 move 1 2 2 1\n3 leave 1 1\n"
+  with_tool(() => {
+    expect run_lossless("##\n..\n", "v1", moves)
+      == refusal("moves: line 4: row 2, bay 1 is occupied")
+    expect run_lossless("##\n\n##\n", "v1", moves: "7 leave 3 2\n7 arrive 2 1\n")
+      == refusal("moves: line 2: the layout doesn't draw row 2, bay 1")
+    expect run_lossless("#.", "v1", moves: "7 leave 1 2")
+      == refusal("moves: line 1: row 1, bay 2 is empty")
+    expect run_lossless("#.", "v1", moves: "7 arrive 1 2\n6 leave 1 2")
+      == refusal("moves: line 2: its slot is earlier than the one before")
+    expect run_lossless("#.", "v1", moves: "7 park 1 2") == refusal(
+      "moves: line 1: expected SLOT arrive|leave ROW BAY or SLOT move ROW BAY NEWROW NEWBAY,"
+        + " with slots from 0 to 4294967295, and rows and bays from 1"
+    )
+    expect run_command("line v1 --moves nowhere") == refusal("\"nowhere\": no such file or folder")
+  })
+}
+
+test "a mixture's cost is a whole number from 1 to a million" with scenarios {
+  with_tool(() => {
+    for value in ["0", "1000001", "-1", "1.5", "1e3", "five", "99999999999999999999"] {
+      result = run_command("line v1 --mixture-cost {value}")
+      expect result.exit_code == 2 and result.stdout == ""
+      expect result.stderr.contains("--mixture-cost")
+    }
+
+    dearest = "v1 --mixture-cost 1000000 --budget 2000000 --announcements 1"
+    expect run_lossless("#\n#\n", dearest).stdout.contains("most spent by one car: 1000001\n")
+  })
+}
+
+// ---- How an update spreads ----
+
+test "one block reaches the end of a line of cars" with scenarios {
+  expected = """
+    Decoding times, in slots from each release
+      version 1: 3 of 3 cars; first 1, median 4, 90% 7, last 7
+
+    Transmissions
+      transmitter: 1 mixtures, 0 useless (0 redundant, 0 unheard)
+      cars: 2 mixtures, 0 useless (0 redundant, 0 unheard)
+      mixtures sent before decoding: 0
+      reports with no mixture: 24
+      most from one car: 9
+      cars at their battery limit: 0
+
+    Stranded cars: 0
+
+    """
+
+  with_tool(() => {
+    expect run_lossless("#\n#\n#\n", "v1") == CommandResult { stdout: expected }
+  })
+}
+
+test "one car in front updates more cars than it can remember, at a long range" with scenarios {
+  expected = """
+    Decoding times, in slots from each release
+      version 1: 81 of 81 cars; first 48, median 2803, 90% 2804, last 2806
+
+    Transmissions
+      transmitter: 48 mixtures, 8 useless (2 redundant, 6 unheard)
+      cars: 2318 mixtures, 2181 useless (2181 redundant, 0 unheard)
+      mixtures sent before decoding: 2181
+      reports with no mixture: 1124
+      most from one car: 58
+      cars at their battery limit: 0
+
+    Stranded cars: 0
+
+    """
+
+  layout = "#\n" + "{"#".repeat(20)}\n".repeat(4)
+  with_tool(() => {
+    scenarios.write_file("update", "0123456789".repeat(4))
+    expect run_lot(layout, "update --block-size 1 --front-rows 1 --range 100")
+      == CommandResult { stdout: expected }
   })
 }
 
@@ -138,20 +230,25 @@ test "a request for a newer version doesn't leave cars asking for the older in v
   })
 }
 
-// Runs a lossless lot with one front row, where a car hears only those right beside it.
-fn run_lossless(layout: Str, arguments: Str) -> CommandResult {
-  scenarios.write_file("lot", layout)
-  scenarios.write_file("v2", "b")
-  run_command("lot {arguments} --front-rows 1 --range 1 --transmitter-loss 0 --car-loss 0")
+test "a decoded car speaks once more if it's sent a mixture that was meant for it" with scenarios {
+  expected = """
+    row,bay,fate,slots,useful,redundant,unheard,reports,arrived,left
+    1,1,decoded,1,0,1,0,1,,
+    1,2,decoded,1,0,0,0,3,5000,
+
+    """
+
+  options = "--transmitter-loss 0 --car-loss 0.5 --announcements 1 --seed 29 --format csv"
+  with_tool(() => {
+    expect run_lot("#.\n", "v1 {options}", moves: "5000 arrive 1 2\n")
+      == CommandResult { stdout: expected }
+  })
 }
 
-fn run_moves(layout: Str, file: Str, arguments: Str) -> CommandResult {
-  scenarios.write_file("moves", file)
-  run_lossless(layout, "{arguments} --moves moves")
-}
+// ---- Cars that arrive, move and leave ----
 
 test "an updated car that's parked beside a stranded one updates it" with scenarios {
-  file = "1000 move 1 1 4 2\n"
+  moves = "1000 move 1 1 4 2\n"
   expected = """
     ..
     ..
@@ -176,13 +273,13 @@ test "an updated car that's parked beside a stranded one updates it" with scenar
     """
 
   with_tool(() => {
-    expect run_moves("#.\n..\n..\n#.\n", file, "v1 --announcements 2 --format map")
+    expect run_lossless("#.\n..\n..\n#.\n", "v1 --announcements 2 --format map", moves)
       == CommandResult { stdout: expected }
   })
 }
 
 test "an arrival announces that it has no version, and is timed from its arrival" with scenarios {
-  file = "1000 arrive 2 1\n\n1000 arrive 3 3\n"
+  moves = "1000 arrive 2 1\n\n1000 arrive 3 3\n"
   expected = """
     row,bay,fate,slots,useful,redundant,unheard,reports,arrived,left
     1,1,decoded,1,1,0,0,3,,
@@ -192,14 +289,14 @@ test "an arrival announces that it has no version, and is timed from its arrival
     """
 
   with_tool(() => {
-    expect run_moves("#..\n...\n...\n", file, "v1 --announcements 3 --format csv")
+    expect run_lossless("#..\n...\n...\n", "v1 --announcements 3 --format csv", moves)
       == CommandResult { stdout: expected }
   })
 }
 
 test "a car that leaves is decoded or has left early, and the transmitter resumes for an arrival"
     with scenarios {
-  file = "0 leave 1 1\n1 leave 1 3\n500 arrive 1 1\n"
+  moves = "0 leave 1 1\n1 leave 1 3\n500 arrive 1 1\n"
   expected = """
     row,bay,fate,slots,useful,redundant,unheard,reports,arrived,left
     1,1,left early,,0,0,0,0,,0
@@ -209,13 +306,13 @@ test "a car that leaves is decoded or has left early, and the transmitter resume
     """
 
   with_tool(() => {
-    expect run_moves("#.#\n", file, "v1 --announcements 2 --format csv")
+    expect run_lossless("#.#\n", "v1 --announcements 2 --format csv", moves)
       == CommandResult { stdout: expected }
   })
 }
 
 test "a car that's moved with a flat battery tells nobody" with scenarios {
-  file = "1000 move 1 1 4 2\n"
+  moves = "1000 move 1 1 4 2\n"
   expected = """
     Decoding times, in slots from each release or arrival
       version 1: 2 of 3 cars; first 1, median 1, 90% 1, last 1
@@ -234,13 +331,13 @@ test "a car that's moved with a flat battery tells nobody" with scenarios {
     """
 
   with_tool(() => {
-    expect run_moves("#.#\n...\n...\n#..\n", file, "v1 --budget 2 --announcements 2")
+    expect run_lossless("#.#\n...\n...\n#..\n", "v1 --budget 2 --announcements 2", moves)
       == CommandResult { stdout: expected }
   })
 }
 
 test "a car that was away for a release gets it when it's moved back" with scenarios {
-  file = "500 move 1 3 4 3\n500 leave 1 5\n2000 move 4 3 2 1\n"
+  moves = "500 move 1 3 4 3\n500 leave 1 5\n2000 move 4 3 2 1\n"
   expected = """
     Decoding times, in slots from each release or arrival
       version 1: 3 of 3 cars; first 1, median 1, 90% 1, last 1
@@ -260,13 +357,34 @@ test "a car that was away for a release gets it when it's moved back" with scena
     """
 
   with_tool(() => {
-    expect run_moves("#.#.#\n.....\n.....\n.....\n", file, "v1 v2 --announcements 2")
+    expect run_lossless("#.#.#\n.....\n.....\n.....\n", "v1 v2 --announcements 2", moves)
       == CommandResult { stdout: expected }
   })
 }
 
+test "a car that's moved while a neighbor is answering it is still updated" with scenarios {
+  moves = "5000 arrive 2 1\n5001 move 2 1 2 4\n"
+  with_tool(() => {
+    for seed in 1..=100 {
+      summary = run_lot(".##.\n....\n", "v1 {one_announcement} --seed {seed}", moves).stdout
+      expect summary.ends_with("Stranded cars: 0\n")
+    }
+  })
+}
+
+test "a car with an older version that's moved in the same way is updated too" with scenarios {
+  layout = "###.\n....\n\n.\n"
+  moves = "500 move 1 1 4 1\n5000 move 4 1 2 1\n5001 move 2 1 2 4\n"
+  with_tool(() => {
+    for seed in 1..=100 {
+      summary = run_lot(layout, "v1 three_bytes {one_announcement} --seed {seed}", moves).stdout
+      expect summary.contains("version 1: 3 of 3") and summary.ends_with("Stranded cars: 0\n")
+    }
+  })
+}
+
 test "the map shows the lot as it ends, and the summary counts every car" with scenarios {
-  file = "100 arrive 2 1\n200 move 2 1 3 2\n300 leave 1 1\n400 arrive 2 2\n1500 arrive 1 1\n"
+  moves = "100 arrive 2 1\n200 move 2 1 3 2\n300 leave 1 1\n400 arrive 2 2\n1500 arrive 1 1\n"
   expected = """
     0.
     .!
@@ -293,8 +411,16 @@ test "the map shows the lot as it ends, and the summary counts every car" with s
     """
 
   with_tool(() => {
-    expect run_moves("#.\n..\n..\n", file, "v1 v2 --announcements 1 --format map")
+    expect run_lossless("#.\n..\n..\n", "v1 v2 --announcements 1 --format map", moves)
       == CommandResult { stdout: expected }
+  })
+}
+
+test "a lot may end empty, and the map's steps still count the cars that have left" with scenarios {
+  moves = "99 move 3 1 1 2\n200 leave 1 2\n200 leave 1 1"
+  with_tool(() => {
+    expect run_lossless("#.\n..\n#.", "v1 --format map", moves).stdout
+      .starts_with("..\n..\n..\n\n0 to 9: decoded, in steps of 10 slots ")
   })
 }
 
@@ -302,40 +428,12 @@ test "an empty file of moves changes only the heading and the columns" with scen
   with_tool(() => {
     expect run_command("line v1 --moves empty").stdout
       == run_command("line v1").stdout.replace("each release", "each release or arrival")
-    expect run_moves("#", "", "v1 --format csv").stdout
+    expect run_lossless("#", "v1 --format csv", moves: "").stdout
       == "row,bay,fate,slots,useful,redundant,unheard,reports,arrived,left\n1,1,decoded,1,0,0,0,8,,\n"
   })
 }
 
-test "a lot may end empty, and the map's steps still count the cars that have left" with scenarios {
-  with_tool(() => {
-    expect run_moves(
-      "#.\n..\n#.",
-      "99 move 3 1 1 2\n200 leave 1 2\n200 leave 1 1",
-      "v1 --format map",
-    ).stdout.starts_with("..\n..\n..\n\n0 to 9: decoded, in steps of 10 slots ")
-  })
-}
-
-test "a bad file of moves is refused, by its name and its first bad line" with scenarios {
-  with_tool(() => {
-    expect run_moves(
-      "##\n..\n",
-      "5 move 1 1 2 1\n\n5 arrive 1 1\n9 move 1 2 2 1\n3 leave 1 1\n",
-      "v1",
-    ) == refusal("moves: line 4: row 2, bay 1 is occupied")
-    expect run_moves("##\n\n##\n", "7 leave 3 2\n7 arrive 2 1\n", "v1")
-      == refusal("moves: line 2: the layout doesn't draw row 2, bay 1")
-    expect run_moves("#.", "7 leave 1 2", "v1") == refusal("moves: line 1: row 1, bay 2 is empty")
-    expect run_moves("#.", "7 arrive 1 2\n6 leave 1 2", "v1")
-      == refusal("moves: line 2: its slot is earlier than the one before")
-    expect run_moves("#.", "7 park 1 2", "v1") == refusal(
-      "moves: line 1: expected SLOT arrive|leave ROW BAY or SLOT move ROW BAY NEWROW NEWBAY,"
-        + " with slots from 0 to 4294967295, and rows and bays from 1"
-    )
-    expect run_command("line v1 --moves nowhere") == refusal("\"nowhere\": no such file or folder")
-  })
-}
+// ---- The budget, and what a mixture costs ----
 
 test "a mixture's cost is in what a car spent, and not in the counts of packets" with scenarios {
   expected = """
@@ -415,12 +513,10 @@ test "a mixture that nobody hears is paid for, and `spent` is the last column" w
 
     """
 
+  moves = "3 leave 2 1\n"
   with_tool(() => {
-    expect run_moves(
-      "#\n#\n",
-      "3 leave 2 1\n",
-      "v1 --announcements 2 --mixture-cost 7 --format csv",
-    ) == CommandResult { stdout: expected }
+    expect run_lossless("#\n#\n", "v1 --announcements 2 --mixture-cost 7 --format csv", moves)
+      == CommandResult { stdout: expected }
   })
 }
 
@@ -433,11 +529,12 @@ test "a car that has spent its budget on a mixture has nothing for an arrival" w
 
     """
 
+  moves = "500 leave 2 1\n600 arrive 2 1\n"
   with_tool(() => {
-    expect run_moves(
+    expect run_lossless(
       "#\n#\n",
-      "500 leave 2 1\n600 arrive 2 1\n",
       "v1 --announcements 2 --budget 12 --mixture-cost 11 --format csv",
+      moves,
     ) == CommandResult { stdout: expected }
   })
 }
@@ -466,88 +563,6 @@ test "a car may spend the last of its budget on a mixture" with scenarios {
   })
 }
 
-test "a mixture's cost is a whole number from 1 to a million" with scenarios {
-  with_tool(() => {
-    for value in ["0", "1000001", "-1", "1.5", "1e3", "five", "99999999999999999999"] {
-      result = run_command("line v1 --mixture-cost {value}")
-      expect result.exit_code == 2 and result.stdout == ""
-      expect result.stderr.contains("--mixture-cost")
-    }
-
-    expect run_lossless(
-      "#\n#\n",
-      "v1 --mixture-cost 1000000 --budget 2000000 --announcements 1",
-    ).stdout.contains("most spent by one car: 1000001\n")
-  })
-}
-
-test "a layout with no cars is refused, even if some would arrive" with scenarios {
-  with_tool(() => {
-    expect run_moves(".", "0 arrive 1 1", "v1") == refusal("lot: the lot has no cars")
-  })
-}
-
-test "a stranded car ends flat with every request counted, whatever its budget" with scenarios {
-  expected = """
-    Decoding times, in slots from each release or arrival
-      version 1: 1 of 3 cars; first 1, median 1, 90% 1, last 1
-
-    Transmissions
-      transmitter: 1 mixtures, 0 useless (0 redundant, 0 unheard)
-      cars: 0 mixtures, 0 useless (0 redundant, 0 unheard)
-      mixtures sent before decoding: 0
-      reports with no mixture: 1000000000001
-      most from one car: 1000000000000
-      most spent by one car: 1000000000000
-      cars at their battery limit: 1
-
-    Stranded cars: 2
-      incomplete: 2 (row 2, bay 1; row 3, bay 1)
-
-    """
-
-  with_tool(() => {
-    expect run_moves(
-      "#\n#\n#\n",
-      "2 leave 1 1\n",
-      "v1 --announcements 1 --mixture-cost 1 --budget 1000000000000",
-    ) == CommandResult { stdout: expected }
-  })
-}
-
-test "a lot that has stalled is rescued by a later arrival" with scenarios {
-  expected = """
-    row,bay,fate,slots,useful,redundant,unheard,reports,arrived,left
-    1,1,decoded,1,0,0,0,1,,2
-    2,1,decoded,100324,1,0,0,201,,
-    3,1,decoded,100327,0,0,0,2,,
-    1,1,decoded,1,1,0,0,2,100000,
-
-    """
-
-  file = "2 leave 1 1\n100000 arrive 1 1\n"
-  with_tool(() => {
-    expect run_moves("#\n#\n#\n", file, "v1 --announcements 1 --format csv")
-      == CommandResult { stdout: expected }
-  })
-}
-
-test "a car may still be told, long after the last mixture" with scenarios {
-  expected = """
-    row,bay,fate,slots,useful,redundant,unheard,reports,spent
-    1,1,decoded,1,0,0,0,400,400
-    2,1,incomplete,,0,0,0,500,500
-    3,1,incomplete,,0,0,0,0,0
-
-    """
-
-  options = "--front-rows 1 --range 1 --transmitter-loss 0 --car-loss 0.995 --announcements 400"
-    + " --mixture-cost 1000 --format csv --seed 3"
-  with_tool(() => {
-    expect run_command("line v1 {options}") == CommandResult { stdout: expected }
-  })
-}
-
 test "a car with too little left for a mixture isn't at its battery limit" with scenarios {
   expected = """
     Decoding times, in slots from each release
@@ -573,82 +588,82 @@ test "a car with too little left for a mixture isn't at its battery limit" with 
   })
 }
 
-test "a total that's too large to count is refused, and any other is exact" with scenarios {
-  // The car in front announces and leaves, so the whole second row asks in vain.
-  options = "v1 --moves moves --front-rows 1 --range 999 --transmitter-loss 0 --car-loss 0"
-    + " --budget 72057594037927936"
-  with_tool(() => {
-    scenarios.write_file("moves", "2 leave 1 1\n")
-    scenarios.write_file("lot", "#\n" + "#".repeat(127))
-    expect run_command("lot {options}").stdout.contains("no mixture: {127 * (1 << 56) + 1}\n")
+// ---- Lots that stall ----
 
-    scenarios.write_file("lot", "#\n" + "#".repeat(128))
-    expect run_command("lot {options} --format {each("summary", "map")}")
-      == refusal("the cars sent too many reports to count, so try a smaller --budget")
-    expect run_command("lot {options} --format csv").stdout.count(",72057594037927936,") == 128
-  })
-}
-
-test "one car in front updates more cars than it can remember, at a long range" with scenarios {
+test "a stranded car ends flat with every request counted, whatever its budget" with scenarios {
   expected = """
-    Decoding times, in slots from each release
-      version 1: 81 of 81 cars; first 48, median 2803, 90% 2804, last 2806
+    Decoding times, in slots from each release or arrival
+      version 1: 1 of 3 cars; first 1, median 1, 90% 1, last 1
 
     Transmissions
-      transmitter: 48 mixtures, 8 useless (2 redundant, 6 unheard)
-      cars: 2318 mixtures, 2181 useless (2181 redundant, 0 unheard)
-      mixtures sent before decoding: 2181
-      reports with no mixture: 1124
-      most from one car: 58
-      cars at their battery limit: 0
+      transmitter: 1 mixtures, 0 useless (0 redundant, 0 unheard)
+      cars: 0 mixtures, 0 useless (0 redundant, 0 unheard)
+      mixtures sent before decoding: 0
+      reports with no mixture: 1000000000001
+      most from one car: 1000000000000
+      most spent by one car: 1000000000000
+      cars at their battery limit: 1
 
-    Stranded cars: 0
+    Stranded cars: 2
+      incomplete: 2 (row 2, bay 1; row 3, bay 1)
 
     """
 
+  moves = "2 leave 1 1\n"
   with_tool(() => {
-    scenarios.write_file("lot", "#\n" + "{"#".repeat(20)}\n".repeat(4))
-    scenarios.write_file("update", "0123456789".repeat(4))
-    expect run_command("lot update --block-size 1 --front-rows 1 --range 100")
+    expect run_lossless(
+      "#\n#\n#\n",
+      "v1 --announcements 1 --mixture-cost 1 --budget 1000000000000",
+      moves,
+    ) == CommandResult { stdout: expected }
+  })
+}
+
+test "a lot that has stalled is rescued by a later arrival" with scenarios {
+  expected = """
+    row,bay,fate,slots,useful,redundant,unheard,reports,arrived,left
+    1,1,decoded,1,0,0,0,1,,2
+    2,1,decoded,100324,1,0,0,201,,
+    3,1,decoded,100327,0,0,0,2,,
+    1,1,decoded,1,1,0,0,2,100000,
+
+    """
+
+  moves = "2 leave 1 1\n100000 arrive 1 1\n"
+  with_tool(() => {
+    expect run_lossless("#\n#\n#\n", "v1 --announcements 1 --format csv", moves)
       == CommandResult { stdout: expected }
   })
 }
 
-test "a car that's moved while a neighbor is answering it is still updated" with scenarios {
-  options = "--moves moves --front-rows 1 --range 1.5 --car-loss 0 --announcements 1"
-  with_tool(() => {
-    scenarios.write_file("lot", ".##.\n....\n")
-    scenarios.write_file("moves", "5000 arrive 2 1\n5001 move 2 1 2 4\n")
-    for seed in 1..=100 {
-      expect run_command("lot v1 {options} --seed {seed}").stdout.ends_with("Stranded cars: 0\n")
-    }
-  })
-}
-
-test "a car with an older version that's moved in the same way is updated too" with scenarios {
-  options = "--moves moves --front-rows 1 --range 1.5 --car-loss 0 --announcements 1"
-  with_tool(() => {
-    scenarios.write_file("lot", "###.\n....\n\n.\n")
-    scenarios.write_file("moves", "500 move 1 1 4 1\n5000 move 4 1 2 1\n5001 move 2 1 2 4\n")
-    for seed in 1..=100 {
-      summary = run_command("lot v1 v2 {options} --seed {seed}").stdout
-      expect summary.contains("version 1: 3 of 3") and summary.ends_with("Stranded cars: 0\n")
-    }
-  })
-}
-
-test "a decoded car speaks once more if it's sent a mixture that was meant for it" with scenarios {
+test "a car may still be told, long after the last mixture" with scenarios {
   expected = """
-    row,bay,fate,slots,useful,redundant,unheard,reports,arrived,left
-    1,1,decoded,1,0,1,0,1,,
-    1,2,decoded,1,0,0,0,3,5000,
+    row,bay,fate,slots,useful,redundant,unheard,reports,spent
+    1,1,decoded,1,0,0,0,400,400
+    2,1,incomplete,,0,0,0,500,500
+    3,1,incomplete,,0,0,0,0,0
 
     """
 
-  options = "--transmitter-loss 0 --car-loss 0.5 --announcements 1 --seed 29 --format csv"
+  options = "{short_reach} --transmitter-loss 0 --car-loss 0.995 --announcements 400"
+    + " --mixture-cost 1000 --format csv --seed 3"
   with_tool(() => {
-    scenarios.write_file("lot", "#.\n")
-    scenarios.write_file("moves", "5000 arrive 1 2\n")
-    expect run_command("lot v1 --moves moves {options}") == CommandResult { stdout: expected }
+    expect run_command("line v1 {options}") == CommandResult { stdout: expected }
+  })
+}
+
+test "a total that's too large to count is refused, and any other is exact" with scenarios {
+  // The car in front announces and leaves, so the whole second row asks in vain.
+  (moves, reach) = ("2 leave 1 1\n", "--front-rows 1 --range 999")
+  arguments = "v1 --budget 72057594037927936"
+  (fits, overflows) = ("#\n" + "#".repeat(127), "#\n" + "#".repeat(128))
+  with_tool(() => {
+    summary = run_lossless(fits, arguments, moves, reach).stdout
+    expect summary.contains("no mixture: {127 * (1 << 56) + 1}\n")
+
+    expect run_lossless(overflows, "{arguments} --format {each("summary", "map")}", moves, reach)
+      == refusal("the cars sent too many reports to count, so try a smaller --budget")
+    csv = run_lossless(overflows, "{arguments} --format csv", moves, reach).stdout
+    expect csv.count(",72057594037927936,") == 128
   })
 }
