@@ -98,6 +98,49 @@ test "an option that's left out has its documented default" with scenarios {
   })
 }
 
+test "a map shows each way to be stranded, in a layout with CR LF and ragged rows" with scenarios {
+  expected = """
+    55.7
+    x.x
+    xx
+    x
+    x
+    x
+    ?
+    ?
+    ?
+    ?
+
+    .!
+
+    0 to 9: decoded, in steps of 1 slot   x: incomplete   ?: never told   !: out of reach
+
+    Decoding times, in slots from each release
+      version 1: 3 of 15 cars; first 6, median 6, 90% 8, last 8
+
+    Transmissions
+      transmitter: 8 mixtures, 1 useless (1 redundant, 0 unheard)
+      cars: 23 mixtures, 11 useless (6 redundant, 5 unheard)
+      mixtures sent before decoding: 11
+      reports with no mixture: 31
+      most from one car: 6
+      cars at their battery limit: 9
+
+    Stranded cars: 12
+      incomplete: 7 (row 2, bay 1; row 2, bay 3; row 3, bay 1; row 3, bay 2; row 4, bay 1; ...)
+      never told: 4 (row 7, bay 1; row 8, bay 1; row 9, bay 1; row 10, bay 1)
+      out of reach: 1 (row 12, bay 2)
+
+    """
+
+  layout = "## #\r\n#.#\r\n##\r\n" + "#\r\n".repeat(7) + "\r\n #\r\n"
+  options = "--front-rows 1 --range 1.5 --block-size 1 --budget 6 --car-loss 0.5 --seed 1"
+  with_tool(() => {
+    scenarios.write_file("update", "abcdef")
+    expect run_lot(layout, "update {options} --format map") == CommandResult { stdout: expected }
+  })
+}
+
 test "a reader that goes away, as head does, ends the tool quietly" with scenarios {
   with_tool(() => {
     process = start_command("line v1 --format csv")
@@ -113,7 +156,8 @@ test "bad input is refused" with scenarios {
     expect run_command("nowhere v1") == refusal("\"nowhere\": no such file or folder")
     expect run_command("empty v1") == refusal("empty: the lot has no cars")
     expect run_command("line v1 empty") == refusal("empty: the update is empty")
-    expect run_lot("#\n#o\n", "v1")
+    expect run_lot("#\n", "v1 empty") == refusal("empty: the update is empty")
+    expect run_lot(each("#\n#o\n", "##\n#o\n"), "v1")
       == refusal("lot: row 2, bay 2: expected # for a car, or . or a space for an empty bay")
     expect run_command("line").exit_code == 2
     for option in ["car-loss=1.5", "car-loss=nan", "range=-1", "budget=-1", "block-size=0"] {
@@ -184,6 +228,29 @@ test "one block reaches the end of a line of cars" with scenarios {
   })
 }
 
+test "an update of two pages crosses a lossy lot on a tight budget" with scenarios {
+  expected = """
+    row,bay,fate,slots,useful,redundant,unheard,reports
+    1,1,decoded,137,39,4,1,1
+    1,2,decoded,139,35,5,0,1
+    2,1,decoded,194,39,1,0,0
+    2,2,decoded,194,39,3,0,2
+    3,1,decoded,247,36,5,0,0
+    3,2,decoded,240,38,5,0,2
+    4,1,decoded,293,38,11,0,1
+    4,2,decoded,293,41,7,0,2
+    5,1,decoded,347,5,29,0,12
+    5,2,decoded,312,17,27,0,6
+
+    """
+
+  options = "--front-rows 1 --range 1.5 --block-size 1 --budget 50 --format csv"
+  with_tool(() => {
+    scenarios.write_file("update", "0123456789".repeat(7))
+    expect run_lot("##\n".repeat(5), "update {options}") == CommandResult { stdout: expected }
+  })
+}
+
 test "one car in front updates more cars than it can remember, at a long range" with scenarios {
   expected = """
     Decoding times, in slots from each release
@@ -227,6 +294,32 @@ test "a request for a newer version doesn't leave cars asking for the older in v
     scenarios.write_file("update", "x".repeat(28_893))
     summary = run_command("long update v1 --range 1 --car-loss 0.6 --seed 11").stdout
     expect summary.contains("battery limit: 0\n")
+  })
+}
+
+test "a version's line counts the cars that have since dropped it" with scenarios {
+  expected = """
+    Decoding times, in slots from each release
+      version 1: 3 of 3 cars; first 1, median 36, 90% 103, last 103
+      version 2: 1 of 3 cars; first 45, median 45, 90% 45, last 45
+
+    Transmissions
+      transmitter: 46 mixtures, 5 useless (2 redundant, 3 unheard)
+      cars: 45 mixtures, 11 useless (3 redundant, 8 unheard)
+      mixtures sent before decoding: 39
+      reports with no mixture: 45
+      most from one car: 30
+      cars at their battery limit: 3
+
+    Stranded cars: 2
+      incomplete: 2 (row 2, bay 1; row 3, bay 1)
+
+    """
+
+  options = "{short_reach} --block-size 1 --budget 30 --release-gap 300"
+  with_tool(() => {
+    scenarios.write_file("update", "0123456789".repeat(4))
+    expect run_command("line v1 update {options}") == CommandResult { stdout: expected }
   })
 }
 
@@ -369,6 +462,38 @@ test "a car that's moved while a neighbor is answering it is still updated" with
       summary = run_lot(".##.\n....\n", "v1 {one_announcement} --seed {seed}", moves).stdout
       expect summary.ends_with("Stranded cars: 0\n")
     }
+  })
+}
+
+test "a car that missed its answer by moving is told by a report 32 slots later" with scenarios {
+  expected = """
+    row,bay,fate,slots,useful,redundant,unheard,reports,arrived,left
+    1,2,decoded,1,0,1,0,1,,
+    1,3,decoded,1,1,0,0,2,,
+    2,4,decoded,36,0,0,0,4,5000,
+
+    """
+
+  moves = "5000 arrive 2 1\n5001 move 2 1 2 4\n"
+  with_tool(() => {
+    expect run_lot(".##.\n....\n", "v1 {one_announcement} --seed 4 --format csv", moves)
+      == CommandResult { stdout: expected }
+  })
+}
+
+test "a moved car that's answered in time is owed no report" with scenarios {
+  expected = """
+    row,bay,fate,slots,useful,redundant,unheard,reports,arrived,left
+    1,1,decoded,1,1,0,0,1,,
+    1,2,decoded,1,0,0,0,1,,
+    2,1,decoded,5002,0,0,0,2,,
+
+    """
+
+  moves = "5000 move 4 1 2 1\n"
+  with_tool(() => {
+    expect run_lot("##\n..\n\n#.\n", "v1 {one_announcement} --format csv", moves)
+      == CommandResult { stdout: expected }
   })
 }
 
