@@ -54,3 +54,10 @@ expect_text 'incomplete: 4800 '
 run_within $limit lot large --moves moves --mixture-cost 10 --budget 5000
 expect_text 'reports with no mixture: 23165516'
 expect_text 'cars at their battery limit: 4800'
+
+# The one car in front runs flat, and 70 cars that hold the same mixtures go on asking each other.
+# That's a fifth as many packets as in the big lot, so it has a tighter limit.
+seq 1 1000 > small
+{ echo '#'; for _ in $(seq 7); do echo '##########'; done; } > stalled
+run_within $((seconds + 3)) stalled small --block-size 1 --front-rows 1 --range 99 --car-loss 0
+expect_text 'incomplete: 70 '
