@@ -1,7 +1,8 @@
 // The rules that each car follows. A car knows nothing of the lot but the packets that it hears.
 import random { Rng }
-import ./neighbors { CarId, Need, Neighbors }
-import ./timer { Slot, Timer }
+import ./neighbors { Need, Neighbors }
+import ./numbers { CarId, Slot }
+import ./timer { Timer }
 import ./update { Coded, Download, Manifest, Release, Version }
 
 // Until it has decoded, a car keeps one part in this many of its budget for asking.
@@ -105,7 +106,7 @@ pub spec fn Car.follows(self, before: Car, heard: Manifest, has_stored: Bool) ->
   }
 }
 
-pub fn Car.new(id: CarId, budget: Size, announcements: Size, mixture_cost: MixtureCost = 1) -> Car {
+pub fn Car.new(id: CarId, budget: Size, announcements: Size, mixture_cost: MixtureCost) -> Car {
   claim result.spent == 0 and result.budget == budget and result.download is none
   claim result.mixture_cost == mixture_cost
   claim every release: Release { result.agrees_with(release) }

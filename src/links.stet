@@ -1,5 +1,5 @@
 // The cars that are in one car's range.
-import ./neighbors { CarId }
+import ./numbers { CarId }
 
 // They're kept in rising order, so that one is quick to find even if thousands are in range.
 pub type Links { pub readonly cars: List<CarId> }

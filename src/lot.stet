@@ -1,6 +1,5 @@
 // Where the cars are parked, and which can hear each other.
-import ./neighbors { CarId }
-import ./timer { Slot }
+import ./numbers { CarId, Slot }
 
 // A distance, in bays. One row is as far from the next as one bay is from the next.
 pub type Range = F64 where it >= 0.0, "can't be negative"

@@ -1,9 +1,8 @@
 // What a car believes that its neighbors lack, and the choice of what to send them.
 import random { Rng }
+import ./numbers { CarId }
 import ./span { Pick, Recipe, Span, combined, width }
 import ./update { Download }
-
-pub type CarId = Size
 
 // A car remembers this many neighbors, so its memory doesn't grow with the radio's range. One
 // that's forgotten is remembered again when it next asks.

@@ -3,12 +3,11 @@
 import random { Rng }
 import ./car { Car, MixtureCost }
 import ./lot { Lot, Move }
-import ./neighbors { CarId }
+import ./numbers { CarId, Slot }
 import ./outcome { CarOutcome, Fate, Outcome, Traffic }
 import ./page { ByteCount }
 import ./radio { Conditions, Radio }
 import ./stall
-import ./timer { Slot }
 import ./timesheet { Timesheet }
 import ./transmitter { Transmitter }
 import ./update { Download, Manifest, Release }

@@ -1,6 +1,6 @@
 // What happened in a run.
 import ./lot { Lot }
-import ./timer { Slot }
+import ./numbers { Slot }
 import ./update { Download }
 
 // How a car ended up, as far as the last version goes. All but the first are stranded.

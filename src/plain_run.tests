@@ -5,11 +5,10 @@
 import random { Rng }
 import ./car { Car }
 import ./lot { Lot, Move }
-import ./neighbors { CarId }
 import ./network { Settings }
+import ./numbers { CarId, Slot }
 import ./outcome { CarOutcome, Fate, Outcome, Traffic }
 import ./radio { Conditions, Radio }
-import ./timer { Slot }
 import ./transmitter { Transmitter }
 import ./update { Release, Version }
 

@@ -2,8 +2,7 @@
 import random { Rng }
 import ./links { Links }
 import ./lot { Lot, Move, Range }
-import ./neighbors { CarId }
-import ./timer { Slot }
+import ./numbers { CarId, Slot }
 
 // The chance that one listener misses one packet, whatever happens to the others.
 pub type Loss = F64 where 0.0 <= it <= 1.0, "has to be from 0 to 1"

@@ -1,6 +1,6 @@
 // Puts the outcome of a run into words.
+import ./numbers { Slot }
 import ./outcome { Fate, Outcome, Traffic }
-import ./timer { Slot }
 
 // The summary names this many of the stranded cars.
 const named_cars = 5

@@ -1,7 +1,7 @@
 // Tells when the cars can do nothing more for each other. From then on, chance decides only the
 // order of their reports, which no outcome shows, so those can be counted and needn't be simulated.
 import ./car { Car }
-import ./neighbors { CarId }
+import ./numbers { CarId }
 import ./radio { Radio }
 
 // No car has a mixture to send, and no report that's still to come would stir a car that can hear

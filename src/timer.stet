@@ -1,8 +1,5 @@
 // When a car next tells its neighbors what it has.
-import ./neighbors { CarId }
-
-// Time is counted in slots, each of which is long enough for one packet.
-pub type Slot = Size
+import ./numbers { CarId, Slot }
 
 // A car that's being served hears a useful mixture more often than this.
 pub const first_gap = 32

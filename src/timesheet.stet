@@ -1,6 +1,5 @@
 // When each version is released, and how long the cars took to decode it.
-import ./neighbors { CarId }
-import ./timer { Slot }
+import ./numbers { CarId, Slot }
 import ./update { Version }
 
 pub type Timesheet {

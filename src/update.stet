@@ -29,7 +29,6 @@ pub type Download {
 
 pub fn Manifest.page_size(self) -> Int { @block_size * width }
 pub fn Manifest.page_count(self) -> Int { @size.ceil_div(@page_size()) }
-pub fn Manifest.block_count(self) -> Int { @size.ceil_div(@block_size) }
 
 // The bytes of page `number`.
 pub spec fn page_of(bytes: [u8], manifest: Manifest, number: Int) -> [u8] {
