@@ -14,8 +14,8 @@ pub type MixtureCost = Int where 1 <= it <= 1_000_000
 // A mixture, and the neighbor that it was chosen for. Any car that hears it may keep it.
 pub data Offer { target: CarId, coded: Coded }
 
-// Every packet reports what its sender has. `need` is none once the sender has decoded. A sender
-// that has no version has no manifest either.
+// Every packet says what its sender has, and one with no offer is called a report. `need` is none
+// once the sender has decoded. A sender that has no version has no manifest either.
 pub type Packet {
   pub readonly sender: CarId,
   pub readonly manifest: Manifest?,
@@ -61,7 +61,7 @@ pub spec fn Packet.agrees_with(self, release: Release) -> Bool {
 
 // It says that its sender has no version, or has decoded, or else just what it holds of the page
 // that it wants.
-pub spec fn Packet.reports_truly(self, sender: Car) -> Bool {
+pub spec fn Packet.is_true_of(self, sender: Car) -> Bool {
   if @sender != sender.id or @manifest != sender.download?.manifest { return false }
   download = sender.download else return @need is none and @offer is none
   need = @need else return download.is_complete()
@@ -220,7 +220,7 @@ pub fn Car.hear(edit self, packet: Packet, now: Slot) -> Bool {
     @download == old @download and (@download is not none or identical(self, old self))
   }
 
-  // The sender's report of this version becomes the car's record of it.
+  // What the sender says of this version becomes the car's record of it.
   claim if @download is some(held)
       and held.manifest == packet.manifest
       and packet.offer?.target != packet.sender {
@@ -362,7 +362,7 @@ pub fn Car.take_turn(edit self, now: Slot, edit rng: Rng) -> Packet? {
   // Until it has decoded, it relays nothing with the last tenth of its budget.
   claim if result?.offer is not none and not @has_decoded() { @budget - @spent >= @budget / 10 }
 
-  claim if result is some(packet) { packet.reports_truly(self) }
+  claim if result is some(packet) { packet.is_true_of(self) }
   claim if result is not none and @download is not none { @is_taking_part() }
   claim @download == old @download
   claim every release: Release {
@@ -403,7 +403,7 @@ fn Car.need(self) -> Frozen<Need>? {
 
 // What it would now say in a packet with no mixture.
 pub fn Car.report(self) -> Packet {
-  claim result.reports_truly(self) and result.offer is none
+  claim result.is_true_of(self) and result.offer is none
 
   Packet {
     sender: @id,

@@ -1,6 +1,6 @@
 // lotmix LAYOUT UPDATE...
 //
-// Reads the layout, the updates and any moves, runs the simulation and prints its report.
+// Reads the layout, the updates and any moves, runs the simulation and prints the outcome.
 import cli
 import io
 import ./car { MixtureCost }
@@ -8,9 +8,9 @@ import ./lot { LayoutError, Lot, Move, Range }
 import ./moves { BadLine }
 import ./network { Settings }
 import ./outcome { TooManyReports }
+import ./output { Extras, Format }
 import ./page { ByteCount }
 import ./radio { Conditions, Loss }
-import ./report
 
 type UpdateFiles = List<cli.File> where it.size > 0
 type AnnouncementCount = Int where 1 <= it <= 1 << 56
@@ -33,7 +33,7 @@ data Options {
   release_gap: u32 = 1000,               // the slots from one version to the next
   seed: Int = 1,                         // the same seed gives the same run
   // a map adds a picture of the lot, and csv has a line for each car
-  format: report.Format = :summary,
+  format: Format = :summary,
 }
 
 Options is cli.Cli {
@@ -60,6 +60,10 @@ fn Options.settings(self) -> Settings {
   }
 }
 
+fn Options.extras(self) -> Extras {
+  Extras { shows_stays: @moves is not none, shows_spending: @mixture_cost is not none }
+}
+
 fn read_update(file: cli.File) -> List<u8> {
   bytes = io.read(file.path())
   if bytes.is_empty() { fail EmptyUpdate { name: file.text() } }
@@ -77,12 +81,7 @@ fn simulate_lot(options: Options) -> Text {
   for file in options.updates { updates.push(read_update(file)) }
   planned = if options.moves is some(file) { read_moves(file, parked) } else { [] }
   outcome = network.run(parked, updates, options.settings(), planned)
-  report.render(
-    options.format,
-    outcome,
-    has_moves: options.moves is not none,
-    has_cost: options.mixture_cost is not none,
-  )
+  output.render(options.format, outcome, options.extras())
 }
 
 fn main() -> u8 {

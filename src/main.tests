@@ -76,12 +76,13 @@ test "the files, in their order, and the options' exact values are what's simula
   options = "--front-rows 3 --transmitter-loss 0.3 --range 1.5 --car-loss 0.4 --block-size 5"
     + " --budget 70 --announcements 4 --release-gap 90 --seed 6"
     + if cost is some(given) { " --mixture-cost {given}" } else { "" }
-  format = each(report.Format.all)
+  format = each(Format.all)
+  extras = Extras { shows_spending: cost is not none }
   with_tool(() => {
     scenarios.write_file("first", first)
     scenarios.write_file("second", second)
     expect run_lot(layout, "first second {options} --format {format.name}")
-      == CommandResult { stdout: report.render(format, outcome, has_cost: cost is not none) }
+      == CommandResult { stdout: output.render(format, outcome, extras) }
   })
 }
 
@@ -554,7 +555,8 @@ test "an empty file of moves changes only the heading and the columns" with scen
     expect run_command("line v1 --moves empty").stdout
       == run_command("line v1").stdout.replace("each release", "each release or arrival")
     expect run_lossless("#", "v1 --format csv", moves: "").stdout
-      == "row,bay,fate,slots,useful,redundant,unheard,reports,arrived,left\n1,1,decoded,1,0,0,0,8,,\n"
+      == "row,bay,fate,slots,useful,redundant,unheard,reports,arrived,left\n"
+        + "1,1,decoded,1,0,0,0,8,,\n"
   })
 }
 

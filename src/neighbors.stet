@@ -13,7 +13,7 @@ pub data Need { page: Size, held: Span }
 
 pub data Choice { target: CarId, page: Size, pick: Pick }
 
-// Thousands of cars may hear one report, so they share it until one of them comes to suppose more.
+// Thousands of cars may hear one packet, so they share it until one of them comes to suppose more.
 pub data Entry { id: CarId, need: Frozen<Need> }
 
 // Has an entry for each neighbor that has been heard from, until it says that it has decoded.
@@ -90,7 +90,7 @@ fn Neighbors.forget(edit self, at: Size) {
 
 // A neighbor's own word replaces whatever was assumed about it.
 pub fn Neighbors.note(edit self, id: CarId, need: Frozen<Need>?) {
-  claim if need is some(reported) { @believes(id, reported.value) } else { not @has(id) }
+  claim if need is some(stated) { @believes(id, stated.value) } else { not @has(id) }
 
   // Another neighbor is forgotten only to make room.
   claim every entry in @entries { entry.id == id or (old @entries).has(entry) }
@@ -99,18 +99,18 @@ pub fn Neighbors.note(edit self, id: CarId, need: Frozen<Need>?) {
   }
 
   if @position(id) is some(at) {
-    if need is some(reported) { @entries[at].need = reported } else { @forget(at) }
+    if need is some(stated) { @entries[at].need = stated } else { @forget(at) }
     return
   }
 
-  reported = need else return
+  stated = need else return
   if @entries.size == table_size {
     @forget(@next_evicted)
     @next_evicted = (@next_evicted + 1) % table_size
   }
 
   @tags[@entries.size] = tag_of(id)
-  @entries.push(Entry { id, need: reported })
+  @entries.push(Entry { id, need: stated })
 }
 
 // Supposes that a broadcast arrived. A neighbor that missed it will say so, and one that has fallen

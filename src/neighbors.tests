@@ -71,7 +71,7 @@ test "each mixture is drawn afresh, so that two cars seldom send the same one" {
   expect recipes.size == 20
 }
 
-// Which neighbor is forgotten, and which is served first, both show in a run's report.
+// Which neighbor is forgotten, and which is served first, both show in a run's output.
 test "the table keeps the same neighbors in the same order as a plain list" (seed: Int) {
   var rng = random.new(seed)
   var neighbors = Neighbors.new()

@@ -122,7 +122,9 @@ pub fn run(lot: Lot, updates: [List<u8>], settings: Settings, moves: [Move] = []
   }
 
   claim every each_car in result.cars { each_car.spent <= settings.budget }
-  claim every each_car in result.cars { each_car.is_spent == (each_car.spent == settings.budget) }
+  claim every each_car in result.cars {
+    each_car.is_at_battery_limit == (each_car.spent == settings.budget)
+  }
 
   // All that a car holds was mixed from the one update whose number it bears.
   claim result.downloads.size == result.cars.size
@@ -142,7 +144,7 @@ pub fn run(lot: Lot, updates: [List<u8>], settings: Settings, moves: [Move] = []
     }
   }
 
-  // A car is reported as decoded exactly when it holds all of the last version. Any other has left
+  // A car counts as decoded exactly when it holds all of the last version. Any other has left
   // early if it's gone, and otherwise is incomplete exactly when it has started on that version.
   claim every id, each_car in result.cars {
     if result.downloads[id] is some(held)
@@ -406,7 +408,7 @@ fn Network.outcome(self) -> Outcome {
     fate: @fate(id, reachable[id]),
     traffic: @traffic[id],
     spent: @cars[id].spent,
-    is_spent: @cars[id].spent == @cars[id].budget,
+    is_at_battery_limit: @cars[id].spent == @cars[id].budget,
   })
 
   Outcome {

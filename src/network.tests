@@ -45,7 +45,7 @@ fn run_with_moves(layout: Str, file: Str, updates: [List<u8>], settings: Setting
   run(parked, updates, settings, moves_file.parse(file, parked))
 }
 
-// All that the report is made from. An Outcome has no `==`, since one field is only for proofs.
+// All that the output is made from. An Outcome has no `==`, since one field is only for proofs.
 fn facts(outcome: Outcome) -> (Lot, List<CarOutcome>, Traffic, List<List<Slot>>) {
   (outcome.lot, outcome.cars, outcome.transmitter, outcome.decoding_times)
 }
@@ -221,7 +221,7 @@ test "a car is stranded by a gap, by silent neighbors, or by batteries that run 
   outcome = run(parked, [bytes_of(20)], settings_with(budget: 5))
   expect fates(outcome)[1..] == [Fate.incomplete, Fate.out_of_reach]
   expect outcome.cars.map(each_car => each_car.traffic.total()) == [5, 5, 0]
-  expect outcome.cars.map(each_car => each_car.is_spent) == [true, true, false]
+  expect outcome.cars.map(each_car => each_car.is_at_battery_limit) == [true, true, false]
 }
 
 test "a costly mixture can strand a car, though its neighbor isn't at its battery limit" {
@@ -229,7 +229,7 @@ test "a costly mixture can strand a car, though its neighbor isn't at its batter
   outcome = run(lot.parse("#\n#"), [bytes_of(4)], settings)
   expect fates(outcome)[1] == :incomplete
   expect outcome.cars[0].traffic.mixtures() == 1
-  expect outcome.cars.map(each_car => each_car.is_spent) == [false, true]
+  expect outcome.cars.map(each_car => each_car.is_at_battery_limit) == [false, true]
 }
 
 test "a run ends even if every packet is lost" {
@@ -258,7 +258,8 @@ test "a car that leaves while it's asking sends nothing more, and one that's lef
   expect gone.cars[1].fate == :left_early and 1 <= gone.cars[1].traffic.total() <= 3
 
   deserted = run_with_moves("#\n#", "5 leave 1 1", [bytes_of(20)], settings)
-  expect fates(deserted) == [Fate.left_early, Fate.incomplete] and deserted.cars[1].is_spent
+  expect fates(deserted) == [Fate.left_early, Fate.incomplete]
+    and deserted.cars[1].is_at_battery_limit
 }
 
 test "the transmitter resumes for a car that's moved to the front, even in the last slot there is" {

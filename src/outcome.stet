@@ -20,8 +20,12 @@ pub data Traffic {
   early: Size = 0,           // How many of the mixtures were sent before their sender had decoded.
 }
 
-// `spent` is what the car took from its budget, and `is_spent` says that this was all of it.
-pub data CarOutcome { fate: Fate, traffic: Traffic, spent: Size, is_spent: Bool }
+pub data CarOutcome {
+  fate: Fate,
+  traffic: Traffic,
+  spent: Size,                // What it took from its budget.
+  is_at_battery_limit: Bool,  // It has none of its budget left.
+}
 
 pub data Outcome {
   lot: Lot,  // As it ends.

@@ -209,7 +209,7 @@ fn World.outcome(self, is_reachable: [Bool], settings: Settings) -> Outcome {
     fate: fates[id],
     traffic: @traffic_of(id),
     spent: @spent_by(id, settings),
-    is_spent: @spent_by(id, settings) == settings.budget,
+    is_at_battery_limit: @spent_by(id, settings) == settings.budget,
   })
 
   Outcome { lot: @lot, cars, transmitter: @traffic_of(none), decoding_times }

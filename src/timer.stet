@@ -33,10 +33,10 @@ pub fn Timer.relax(edit self, now: Slot) {
   if not @is_due(now) { @restart(now) }
 }
 
-// A report went out along with a mixture.
+// A mixture went out, and its packet said all that a report would.
 pub fn Timer.restart(edit self, now: Slot) { @set(now + @gap) }
 
-// A report went out by itself.
+// A report went out.
 pub fn Timer.back_off(edit self, now: Slot) {
   @restart(now)
   @gap = min(@gap * 2, longest_gap)

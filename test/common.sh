@@ -12,9 +12,9 @@ expect_text() {
   grep -qF -- "$1" out || { echo "expected '$1', but got: $(cat out)"; exit 1; }
 }
 
-# The whole report has to be what's on standard input.
-expect_report() {
-  diff - out || { echo "the report isn't the one that was expected"; exit 1; }
+# The whole output has to be what's on standard input.
+expect_output() {
+  diff - out || { echo "the output isn't what was expected"; exit 1; }
 }
 
 # Runs the program, and sets `seconds` to how long it took. Limits go by that, so that they suit a

@@ -7,7 +7,7 @@ run_timed lot large
 # Each of 80,000 packets is heard by 4,000 cars.
 { echo '##########'; cat lot; } > narrow
 run_within $((15 * seconds + 30)) narrow large --range 200 --front-rows 1
-expect_report <<'END'
+expect_output <<'END'
 Decoding times, in slots from each release
   version 1: 5010 of 5010 cars; first 139, median 43183, 90% 43194, last 43201
 

@@ -18,7 +18,7 @@ run_timed lot large
 
 replacements "$port" 20000 1000 > moves
 run_within $((8 * seconds + 15)) "$port" large --moves moves
-expect_report <<'END'
+expect_output <<'END'
 Decoding times, in slots from each release or arrival
   version 1: 19920 of 20664 cars; first 68, median 157, 90% 178, last 543
 

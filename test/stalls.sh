@@ -8,7 +8,7 @@ limit=$((2 * seconds + 5))
 # A car is moved before it has decoded, and 25 cars then ask each other in vain.
 echo '100 move 1 1 13 60' > moves
 run_within $limit "$port" large --moves moves --mixture-cost 2000 --budget 1000000
-expect_report <<'END'
+expect_output <<'END'
 Decoding times, in slots from each release or arrival
   version 1: 639 of 664 cars; first 131, median 421, 90% 474, last 547
 
@@ -27,7 +27,7 @@ END
 
 # No car can pay for a mixture, and they all hear each other.
 run_within $limit "$port" large --range 100 --mixture-cost 1000
-expect_report <<'END'
+expect_output <<'END'
 Decoding times, in slots from each release
   version 1: 124 of 664 cars; first 135, median 145, 90% 155, last 163
 

@@ -7,6 +7,12 @@ const named_cars = 5
 
 pub type Format = summary | map | csv
 
+// What's shown only if its option was given, even as an empty file of moves or a cost of 1.
+pub data Extras {
+  shows_stays: Bool = false,     // When cars arrived and left, and that times count from arrival.
+  shows_spending: Bool = false,  // What cars took from their budgets.
+}
+
 table describe(fate: Fate) -> Str {
   :decoded(_)   => "decoded"
   :incomplete   => "incomplete"
@@ -15,28 +21,21 @@ table describe(fate: Fate) -> Str {
   :left_early   => "left early"
 }
 
-// `has_moves` says that a file of moves was given, even an empty one, and `has_cost` that a
-// mixture's cost was, even as 1.
-pub fn render(
-  format: Format,
-  outcome: Outcome,
-  has_moves: Bool = false,
-  has_cost: Bool = false,
-) -> Text {
+pub fn render(format: Format, outcome: Outcome, extras: Extras) -> Text {
   match format {
-    :summary => summary(outcome, has_moves, has_cost)
-    :map => map_of(outcome) + "\n" + summary(outcome, has_moves, has_cost)
-    :csv => csv_of(outcome, has_moves, has_cost)
+    :summary => summary(outcome, extras)
+    :map => map_of(outcome) + "\n" + summary(outcome, extras)
+    :csv => csv_of(outcome, extras)
   }
 }
 
-fn summary(outcome: Outcome, has_moves: Bool, has_cost: Bool) -> Text {
-  traffic = traffic_section(outcome, has_cost)
-  [times_section(outcome, has_moves), traffic, stranded_section(outcome)].join("\n")
+fn summary(outcome: Outcome, extras: Extras) -> Text {
+  traffic = traffic_section(outcome, extras)
+  [times_section(outcome, extras), traffic, stranded_section(outcome)].join("\n")
 }
 
-fn times_section(outcome: Outcome, has_moves: Bool) -> Text {
-  start = if has_moves { "release or arrival" } else { "release" }
+fn times_section(outcome: Outcome, extras: Extras) -> Text {
+  start = if extras.shows_stays { "release or arrival" } else { "release" }
   var text = "Decoding times, in slots from each {start}\n"
   for index, times in outcome.decoding_times {
     text.add("  version {index + 1}: {times.size} of {outcome.cars.size} cars")
@@ -58,7 +57,7 @@ fn percentile(rising_times: [Slot], percent: Int) -> Slot {
   rising_times[(rising_times.size * percent).ceil_div(100) - 1]
 }
 
-fn traffic_section(outcome: Outcome, has_cost: Bool) -> Text {
+fn traffic_section(outcome: Outcome, extras: Extras) -> Text {
   var cars = Traffic {}, busiest = 0, most_spent = 0
   for each_car in outcome.cars {
     cars.add(each_car.traffic)
@@ -76,8 +75,9 @@ fn traffic_section(outcome: Outcome, has_cost: Bool) -> Text {
 
     """
 
-  if has_cost { text.add("  most spent by one car: {most_spent}\n") }
-  text + "  cars at their battery limit: {outcome.cars.count(each_car => each_car.is_spent)}\n"
+  if extras.shows_spending { text.add("  most spent by one car: {most_spent}\n") }
+  at_limit = outcome.cars.count(each_car => each_car.is_at_battery_limit)
+  text + "  cars at their battery limit: {at_limit}\n"
 }
 
 fn mixtures_line(traffic: Traffic) -> Text {
@@ -130,17 +130,17 @@ fn mark(fate: Fate, step: Int) -> Text {
   }
 }
 
-fn csv_of(outcome: Outcome, has_moves: Bool, has_cost: Bool) -> Text {
+fn csv_of(outcome: Outcome, extras: Extras) -> Text {
   var text = "row,bay,fate,slots,useful,redundant,unheard,reports"
-  if has_moves { text.add(",arrived,left") }
-  text.add(if has_cost { ",spent\n" } else { "\n" })
+  if extras.shows_stays { text.add(",arrived,left") }
+  text.add(if extras.shows_spending { ",spent\n" } else { "\n" })
   for id, each_car in outcome.cars {
     (spot, stay, sent) = (outcome.lot.spots[id], outcome.lot.stays[id], each_car.traffic)
     slots = cell(each_car.fate.time())
     text.add("{spot.row + 1},{spot.bay + 1},{describe(each_car.fate)},{slots},")
     text.add("{sent.useful},{sent.redundant},{sent.unheard},{sent.reports}")
-    if has_moves { text.add(",{cell(stay.arrived)},{cell(stay.left)}") }
-    text.add(if has_cost { ",{each_car.spent}\n" } else { "\n" })
+    if extras.shows_stays { text.add(",{cell(stay.arrived)},{cell(stay.left)}") }
+    text.add(if extras.shows_spending { ",{each_car.spent}\n" } else { "\n" })
   }
 
   text

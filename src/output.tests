@@ -1,21 +1,20 @@
 import ./lot
 import ./outcome { CarOutcome }
 
+fn car_outcome(fate: Fate, traffic: Traffic = Traffic {}, spent: Size = 0) -> CarOutcome {
+  CarOutcome { fate, traffic, spent, is_at_battery_limit: false }
+}
+
 fn sample_outcome() -> Outcome {
   busy = Traffic { useful: 10, redundant: 2, unheard: 1, reports: 4, early: 6 }
   Outcome {
     lot: lot.parse("#.#\n##\n\n #"),
     cars: [
-      CarOutcome { fate: :decoded(10), traffic: busy, spent: 43, is_spent: true },
-      CarOutcome {
-        fate: :decoded(50),
-        traffic: Traffic { ..busy, reports: 1 },
-        spent: 40,
-        is_spent: false,
-      },
-      CarOutcome { fate: :incomplete, traffic: Traffic { reports: 3 }, spent: 3, is_spent: false },
-      CarOutcome { fate: :never_told, traffic: Traffic {}, spent: 0, is_spent: false },
-      CarOutcome { fate: :out_of_reach, traffic: Traffic {}, spent: 0, is_spent: false },
+      CarOutcome { fate: :decoded(10), traffic: busy, spent: 43, is_at_battery_limit: true },
+      car_outcome(:decoded(50), Traffic { ..busy, reports: 1 }, spent: 40),
+      car_outcome(:incomplete, Traffic { reports: 3 }, spent: 3),
+      car_outcome(:never_told),
+      car_outcome(:out_of_reach),
     ],
     transmitter: Traffic { useful: 8, redundant: 3, unheard: 2 },
     decoding_times: [[], [10, 50]],
@@ -23,7 +22,7 @@ fn sample_outcome() -> Outcome {
 }
 
 test "the summary adds up every car" {
-  expect summary(sample_outcome(), false, false) == """
+  expect summary(sample_outcome(), Extras {}) == """
     Decoding times, in slots from each release
       version 1: 0 of 5 cars
       version 2: 2 of 5 cars; first 10, median 10, 90% 50, last 50
@@ -46,14 +45,8 @@ test "the summary adds up every car" {
 
 test "the car that spent most needn't have sent most, or still be there" {
   var outcome = sample_outcome()
-  outcome.cars[4] = CarOutcome {
-    fate: :left_early,
-    traffic: Traffic { unheard: 1 },
-    spent: 1_000_000,
-    is_spent: false,
-  }
-
-  expect traffic_section(outcome, true)
+  outcome.cars[4] = car_outcome(:left_early, Traffic { unheard: 1 }, spent: 1_000_000)
+  expect traffic_section(outcome, Extras { shows_spending: true })
     .contains("  most from one car: 17\n  most spent by one car: 1000000\n")
 }
 
@@ -72,11 +65,12 @@ test "the map has the layout's shape, and the summary follows it" {
 
     """
 
-  expect render(:map, sample_outcome()) == picture + "\n" + summary(sample_outcome(), false, false)
+  expect render(:map, sample_outcome(), Extras {})
+    == picture + "\n" + summary(sample_outcome(), Extras {})
 }
 
 test "the CSV has a line for each car" {
-  expect render(:csv, sample_outcome()) == """
+  expect render(:csv, sample_outcome(), Extras {}) == """
     row,bay,fate,slots,useful,redundant,unheard,reports
     1,1,decoded,10,10,2,1,4
     1,3,decoded,50,10,2,1,1
@@ -91,7 +85,7 @@ test "the CSV has a line for each car" {
 fn outcome_of(fates: [Fate]) -> Outcome {
   Outcome {
     lot: lot.parse("#".repeat(fates.size)),
-    cars: fates.map(fate => CarOutcome { fate, traffic: Traffic {}, spent: 0, is_spent: false }),
+    cars: fates.map(fate => car_outcome(fate)),
     transmitter: Traffic {},
     decoding_times: [fates.filter_map(fate => fate.time()).sorted()],
   }
@@ -99,7 +93,7 @@ fn outcome_of(fates: [Fate]) -> Outcome {
 
 test "the times are those by which half and nine tenths of the cars had decoded" {
   outcome = outcome_of(List.filled_by(100, id => Fate.decoded(id + 1)))
-  expect times_section(outcome, false).ends_with("first 1, median 50, 90% 90, last 100\n")
+  expect times_section(outcome, Extras {}).ends_with("first 1, median 50, 90% 90, last 100\n")
 }
 
 test "every stranded car is counted, and the first five are named" {
