@@ -25,6 +25,9 @@ pub type Packet {
 }
   claim if @offer is some(offer) { offer.coded.manifest == @manifest }
 
+// How a car came to be in its bay. One that arrived and was then moved counts as moved.
+type Placement = from_the_start | arrived | moved(Slot)
+
 pub type Car {
   pub readonly id: CarId,
   pub readonly budget: Size,
@@ -35,14 +38,13 @@ pub type Car {
   timer: Timer,
   announcements: Size,  // How many packets should say that it has decoded, in case some are lost.
   announced: Size,
-  has_news: Bool,   // It has heard something since it last found nothing to offer.
-  has_moved: Bool,  // It has arrived or been moved, and wasn't just there from the start.
-  moved_in: Slot?,  // When it was last moved from one bay to another.
-  spoke_in: Slot,   // When it sent its last packet, if it has sent any.
+  placement: Placement,
+  has_news: Bool,  // It has heard something since it last found nothing to offer.
+  spoke_in: Slot,  // When it sent its last packet, if it has sent any.
 }
   claim @spent <= @budget
   claim @timer.only_for is none or @has_decoded()
-  claim @timer.due is none or @download is not none or @has_moved
+  claim @timer.due is none or @download is not none or @placement is not :from_the_start
 
   // A car never gives up, whatever it hears. Other cars may be waiting for it.
   claim every pub method {
@@ -121,32 +123,37 @@ pub fn Car.new(id: CarId, budget: Size, announcements: Size, mixture_cost: Mixtu
     timer: Timer.stopped(),
     announcements,
     announced: 0,
+    placement: :from_the_start,
     has_news: false,
-    has_moved: false,
-    moved_in: none,
     spoke_in: 0,
   }
 }
 
-// The car has just arrived or been moved, so its neighbors are new, and have yet to hear from it.
-pub fn Car.settle_in(edit self, now: Slot) {
+// The car has just come into the lot.
+pub fn Car.arrive(edit self, now: Slot) {
   claim @download == old @download and @spent == old @spent and @budget == old @budget
-  claim @neighbors.entries.size == 0 and @timer.is_due(now)
+  claim @neighbors.entries.size == 0 and @timer.is_due(now) and @placement == :arrived
 
-  @has_moved = true
-  @neighbors = Neighbors.new()
-  @announced = 0
-  @timer = Timer.stopped()
-  @timer.hurry(now)
+  @settle_in(:arrived, now)
 }
 
 // The car has just been moved from another bay, where its old neighbors may still be answering it.
 pub fn Car.change_bay(edit self, now: Slot) {
   claim @download == old @download and @spent == old @spent and @budget == old @budget
-  claim @neighbors.entries.size == 0 and @timer.is_due(now) and @moved_in == now
+  claim @neighbors.entries.size == 0 and @timer.is_due(now) and @placement == :moved(now)
 
-  @settle_in(now)
-  @moved_in = now
+  @settle_in(:moved(now), now)
+}
+
+// Its neighbors are new, and have yet to hear from it.
+fn Car.settle_in(edit self, placement: Placement, now: Slot) {
+  proved require placement is not :from_the_start
+
+  @placement = placement
+  @neighbors = Neighbors.new()
+  @announced = 0
+  @timer = Timer.stopped()
+  @timer.hurry(now)
 }
 
 // The newest version that it has heard of.
@@ -200,14 +207,14 @@ pub fn Car.hear(edit self, packet: Packet, now: Slot) -> Bool {
   claim result == (packet.offer is some(offer) and (old self).is_missing(offer.coded))
   claim if result and packet.offer is some(offer) { @can_build(offer.coded) }
 
-  // It keeps its version if the sender is only asking for a newer one. A car that has moved keeps
-  // its lack of one in the same way.
+  // It keeps its version if the sender is only asking for a newer one. A car that has arrived or
+  // been moved keeps its lack of one in the same way.
   claim if packet.manifest is some(heard) {
     if packet.is_bare_request()
         and if (old self).version() is some(version) {
           version < heard.version
         } else {
-          old @has_moved
+          old @placement is not :from_the_start
         } {
       identical(self, old self)
     } else {
@@ -300,9 +307,14 @@ fn Car.owes_a_word(self, packet: Packet) -> Bool {
   @has_decoded() and @may_relay() and packet.moved_in is some(slot) and slot > @spoke_in
 }
 
-// A car that has moved and has no version acts as if it had decoded one that's older than any.
+// With no version, a car that has arrived or been moved acts as if it had decoded one that's older
+// than any.
 fn Car.is_behind(self, manifest: Manifest) -> Bool {
-  if @version() is some(version) { version < manifest.version } else { @has_moved }
+  if @version() is some(version) {
+    version < manifest.version
+  } else {
+    @placement is not :from_the_start
+  }
 }
 
 fn Packet.has_something(self) -> Bool {
@@ -392,7 +404,11 @@ pub fn Car.take_turn(edit self, now: Slot, edit rng: Rng) -> Packet? {
 
   @spent += if offer is none { 1 } else { @mixture_cost }
   @spoke_in = now
-  Packet { sender: @id, manifest: @download?.manifest, need, offer, moved_in: @moved_in }
+  Packet { sender: @id, manifest: @download?.manifest, need, offer, moved_in: @moved_in() }
+}
+
+fn Car.moved_in(self) -> Slot? {
+  if @placement is :moved(slot) { slot } else { none }
 }
 
 fn Car.need(self) -> Frozen<Need>? {
@@ -410,7 +426,7 @@ pub fn Car.report(self) -> Packet {
     manifest: @download?.manifest,
     need: @need(),
     offer: none,
-    moved_in: @moved_in,
+    moved_in: @moved_in(),
   }
 }
 

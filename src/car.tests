@@ -30,7 +30,7 @@ fn Car.silent(take self) -> Car {
 }
 
 fn Car.arrived(take self, now: Slot) -> Car {
-  @settle_in(now)
+  @arrive(now)
   self
 }
 

@@ -290,7 +290,7 @@ fn Network.make_move(edit self) {
     @turns.push(none)
     @traffic.push(Traffic {})
     @timesheet.add_car(@now)
-    @cars[id].settle_in(@now)
+    @cars[id].arrive(@now)
   } else {
     @cars[id].change_bay(@now)
   }

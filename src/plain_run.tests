@@ -74,11 +74,12 @@ fn World.make(edit self, move: Move, newest: Version?, settings: Settings) {
   match move.action {
     :arrive(_) => {
       @cars.push(Car.new(id, settings.budget, settings.announcements, settings.mixture_cost))
-      @cars[id].settle_in(@now)
+      @cars[id].arrive(@now)
     }
     // The slot of a move may matter only if the car hasn't started on the newest version released.
+    // So any other is told just that it has arrived.
     :move(_, _) => if @cars[id].version() == newest {
-      @cars[id].settle_in(@now)
+      @cars[id].arrive(@now)
     } else {
       @cars[id].change_bay(@now)
     }
