@@ -28,6 +28,13 @@ pub type Packet {
 // How a car came to be in its bay. One that arrived and was then moved counts as moved.
 type Placement = from_the_start | arrived | moved(Slot)
 
+// How the sender of a packet stands to a car that hears it.
+type Standing =
+  | ignored          // Neither has a version, or the sender has only asked for a newer one.
+  | behind           // It has an older version, or none.
+  | ahead(Manifest)  // It has a newer version, or the car has none.
+  | level            // Both have the same version.
+
 pub type Car {
   pub readonly id: CarId,
   pub readonly budget: Size,
@@ -272,19 +279,49 @@ pub fn Car.hear(edit self, packet: Packet, now: Slot) -> Bool {
     if (old self).agrees_with(release) and packet.agrees_with(release) { @agrees_with(release) }
   }
 
-  if packet.manifest is some(manifest) {
-    if @is_behind(manifest) and not packet.has_something() { return false }
-    @hear_of(manifest, now)
+  match @standing_of(packet) {
+    :ignored => return false
+    :behind => {
+      @hear_behind(packet, now)
+      return false
+    }
+    :ahead(manifest) => @hear_of(manifest, now)  // That brings it level.
+    :level => {}
   }
 
-  if @download is none { return false }
-  if @download?.manifest != packet.manifest {
-    @neighbors.note(packet.sender, Frozen.of(Need.everything()))
-    @has_news = true
-    if @owes_a_word(packet) { @timer.remind(packet.sender, now) }
-    return false
+  @hear_level(packet, now)
+}
+
+fn Car.standing_of(self, packet: Packet) -> Standing {
+  if @download?.manifest == packet.manifest {
+    return if @download is none { :ignored } else { :level }
   }
 
+  // A version has only one manifest, so a different one is of either a newer version or an older.
+  manifest = packet.manifest else return :behind
+  if not @is_newer(manifest) { return :behind }
+
+  // A car doesn't give up what it has for a neighbor that has nothing to offer yet.
+  if @has_version_to_drop() and not packet.has_something() { :ignored } else { :ahead(manifest) }
+}
+
+fn Car.is_newer(self, manifest: Manifest) -> Bool {
+  if @version() is some(version) { version < manifest.version } else { true }
+}
+
+// With no version, a car that has arrived or been moved acts as if it had decoded one that's older
+// than any.
+fn Car.has_version_to_drop(self) -> Bool {
+  @download is not none or @placement is not :from_the_start
+}
+
+fn Car.hear_behind(edit self, packet: Packet, now: Slot) {
+  @neighbors.note(packet.sender, Frozen.of(Need.everything()))
+  @has_news = true
+  if @owes_a_word(packet) { @timer.remind(packet.sender, now) }
+}
+
+fn Car.hear_level(edit self, packet: Packet, now: Slot) -> Bool {
   @timer.call_off(packet.sender)
   @neighbors.note(packet.sender, packet.need)
   if packet.need is not none { @has_news = true }
@@ -296,25 +333,19 @@ pub fn Car.hear(edit self, packet: Packet, now: Slot) -> Bool {
     if offer.target == @id { @timer.hurry(now) }
   }
 
-  // A car that has nothing starts to ask once there's a neighbor that could answer.
-  if @timer.due is none and not @has_decoded() and packet.has_something() { @timer.hurry(now) }
+  if @starts_asking(packet) { @timer.hurry(now) }
   false
+}
+
+// A car that has nothing starts to ask once there's a neighbor that could answer.
+fn Car.starts_asking(self, packet: Packet) -> Bool {
+  @timer.due is none and not @has_decoded() and packet.has_something()
 }
 
 // The sender is behind, and hasn't heard this car since it was moved. It may never speak again, so
 // its entry in the table isn't enough: that can be forgotten, or met by an answer to its old bay.
 fn Car.owes_a_word(self, packet: Packet) -> Bool {
   @has_decoded() and @may_relay() and packet.moved_in is some(slot) and slot > @spoke_in
-}
-
-// With no version, a car that has arrived or been moved acts as if it had decoded one that's older
-// than any.
-fn Car.is_behind(self, manifest: Manifest) -> Bool {
-  if @version() is some(version) {
-    version < manifest.version
-  } else {
-    @placement is not :from_the_start
-  }
 }
 
 fn Packet.has_something(self) -> Bool {
@@ -335,9 +366,9 @@ fn Car.hear_of(edit self, manifest: Manifest, now: Slot) {
     if (old self).agrees_with(release) and manifest.agrees_with(release) { @agrees_with(release) }
   }
 
-  if @version() is some(version) and version >= manifest.version { return }
+  if not @is_newer(manifest) { return }
   @timer = Timer.stopped()
-  if @is_behind(manifest) { @timer.hurry(now) }
+  if @has_version_to_drop() { @timer.hurry(now) }
   @download = Download.empty(manifest)
   @neighbors = Neighbors.new()
   @announced = 0
@@ -439,19 +470,14 @@ fn Car.can_help(self, need: Need) -> Bool {
 
 // Hearing this report would make it start on a version, or change what it's going to send.
 pub fn Car.is_stirred_by(self, report: Packet) -> Bool {
-  if report.manifest is some(manifest) {
-    if @is_behind(manifest) { return report.has_something() }
-    if @download is none { return true }
+  match @standing_of(report) {
+    :ignored => false
+    :behind => @can_help(Need.everything()) or @owes_a_word(report)
+    :ahead(_) => true
+    :level => @timer.only_for == report.sender
+      or (report.need is some(need) and @can_help(need.value))
+      or @starts_asking(report)
   }
-
-  if @download?.manifest != report.manifest {
-    return @can_help(Need.everything()) or @owes_a_word(report)
-  }
-
-  if @download is none { return false }
-  if @timer.only_for == report.sender { return true }
-  if @timer.due is none and not @has_decoded() and report.has_something() { return true }
-  report.need is some(need) and @can_help(need.value)
 }
 
 // How many more reports it will send, if it sends no mixture and nothing stirs it.
