@@ -168,6 +168,9 @@ pub fn Car.version(self) -> Version? { @download?.manifest.version }
 
 pub fn Car.has_decoded(self) -> Bool { @download is some(download) and download.is_complete() }
 
+// It has started on a version, and has yet to decode it.
+fn Car.is_collecting(self) -> Bool { @download is not none and not @has_decoded() }
+
 pub fn Car.decoded(self) -> List<u8>? {
   claim (result is not none) == @has_decoded()
   claim every release: Release {
@@ -339,7 +342,7 @@ fn Car.hear_level(edit self, packet: Packet, now: Slot) -> Bool {
 
 // A car that has nothing starts to ask once there's a neighbor that could answer.
 fn Car.starts_asking(self, packet: Packet) -> Bool {
-  @timer.due is none and not @has_decoded() and packet.has_something()
+  @timer.due is none and @is_collecting() and packet.has_something()
 }
 
 // The sender is behind, and hasn't heard this car since it was moved. It may never speak again, so
@@ -427,38 +430,34 @@ pub fn Car.take_turn(edit self, now: Slot, edit rng: Rng) -> Packet? {
     @timer.back_off(now)
   }
 
-  need = @need()
-  if need is none {
-    @announced += 1
-    if @announced >= @announcements { @timer = Timer.stopped() }
-  }
-
-  @spent += if offer is none { 1 } else { @mixture_cost }
+  @record_sent(1, if offer is none { 1 } else { @mixture_cost })
   @spoke_in = now
-  Packet { sender: @id, manifest: @download?.manifest, need, offer, moved_in: @moved_in() }
+  Packet { ..@report(), offer }
 }
 
-fn Car.moved_in(self) -> Slot? {
-  if @placement is :moved(slot) { slot } else { none }
+// Pays for that many packets, which cost that much in all. A car that isn't collecting counts them
+// as announcements, and falls silent once it has made enough.
+fn Car.record_sent(edit self, packets: Size, cost: Size) {
+  proved require cost <= @budget - @spent
+
+  @spent += cost
+  if @is_collecting() { return }
+  @announced += packets
+  if @announced >= @announcements { @timer = Timer.stopped() }
+}
+
+// What it would now say in a packet, apart from any mixture.
+pub fn Car.report(self) -> Packet {
+  claim result.is_true_of(self) and result.offer is none
+
+  moved_in = if @placement is :moved(slot) { slot } else { none }
+  Packet { sender: @id, manifest: @download?.manifest, need: @need(), offer: none, moved_in }
 }
 
 fn Car.need(self) -> Frozen<Need>? {
   download = try @download
-  if download.is_complete() { return none }
+  if not @is_collecting() { return none }
   Frozen.of(Need { page: download.wanted, held: download.progress() })
-}
-
-// What it would now say in a packet with no mixture.
-pub fn Car.report(self) -> Packet {
-  claim result.is_true_of(self) and result.offer is none
-
-  Packet {
-    sender: @id,
-    manifest: @download?.manifest,
-    need: @need(),
-    offer: none,
-    moved_in: @moved_in(),
-  }
 }
 
 // It would send a mixture if it got a turn.
@@ -486,7 +485,7 @@ pub fn Car.reports_left(self) -> Size {
   claim if @is_taking_part() and not @has_decoded() { @spent + result == @budget }
 
   if @timer.due is none { return 0 }
-  if @download is not none and not @has_decoded() { return @budget - @spent }
+  if @is_collecting() { return @budget - @spent }
   min(max(@announcements - @announced, 1), @budget - @spent)
 }
 
@@ -496,7 +495,6 @@ pub fn Car.send_last_reports(edit self) -> Size {
   claim @download == old @download and @budget == old @budget and @mixture_cost == old @mixture_cost
 
   count = @reports_left()
-  @spent += count
-  if @need() is none { @timer = Timer.stopped() }
+  @record_sent(count, count)
   count
 }
