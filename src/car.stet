@@ -29,7 +29,7 @@ pub type Packet {
 type Placement = from_the_start | arrived | moved(Slot)
 
 // How the sender of a packet stands to a car that hears it.
-type Standing =
+pub type Standing =
   | ignored          // Neither has a version, or the sender has only asked for a newer one.
   | behind           // It has an older version, or none.
   | ahead(Manifest)  // It has a newer version, or the car has none.
@@ -41,10 +41,11 @@ pub type Car {
   pub readonly mixture_cost: MixtureCost,
   pub readonly spent: Size,
   pub readonly download: Download?,
-  neighbors: Neighbors,
-  timer: Timer,
-  announcements: Size,  // How many packets should say that it has decoded, in case some are lost.
-  announced: Size,
+  pub readonly neighbors: Neighbors,
+  pub readonly timer: Timer,
+  // How many packets should say that it has decoded, in case some are lost.
+  pub readonly announcements: Size,
+  pub readonly announced: Size,
   placement: Placement,
   has_news: Bool,  // It has heard something since it last found nothing to offer.
   spoke_in: Slot,  // When it sent its last packet, if it has sent any.
@@ -169,7 +170,7 @@ pub fn Car.version(self) -> Version? { @download?.manifest.version }
 pub fn Car.has_decoded(self) -> Bool { @download is some(download) and download.is_complete() }
 
 // It has started on a version, and has yet to decode it.
-fn Car.is_collecting(self) -> Bool { @download is not none and not @has_decoded() }
+pub fn Car.is_collecting(self) -> Bool { @download is not none and not @has_decoded() }
 
 pub fn Car.decoded(self) -> List<u8>? {
   claim (result is not none) == @has_decoded()
@@ -266,12 +267,6 @@ pub fn Car.hear(edit self, packet: Packet, now: Slot) -> Bool {
     old @timer.only_for == packet.sender and packet.manifest == @download?.manifest
   }
 
-  // A stall rests on this. A report that doesn't stir it leaves what it holds and plans as they
-  // were.
-  claim if packet.offer is none and not (old self).is_stirred_by(packet) {
-    @download == old @download and @timer == old @timer and @announced == old @announced
-  }
-
   // No record of an older version outlives it.
   claim if @version() != (old self).version() {
     every entry in @neighbors.entries { entry.id == packet.sender }
@@ -295,7 +290,7 @@ pub fn Car.hear(edit self, packet: Packet, now: Slot) -> Bool {
   @hear_level(packet, now)
 }
 
-fn Car.standing_of(self, packet: Packet) -> Standing {
+pub fn Car.standing_of(self, packet: Packet) -> Standing {
   if @download?.manifest == packet.manifest {
     return if @download is none { :ignored } else { :level }
   }
@@ -341,13 +336,13 @@ fn Car.hear_level(edit self, packet: Packet, now: Slot) -> Bool {
 }
 
 // A car that has nothing starts to ask once there's a neighbor that could answer.
-fn Car.starts_asking(self, packet: Packet) -> Bool {
+pub fn Car.starts_asking(self, packet: Packet) -> Bool {
   @timer.due is none and @is_collecting() and packet.has_something()
 }
 
 // The sender is behind, and hasn't heard this car since it was moved. It may never speak again, so
 // its entry in the table isn't enough: that can be forgotten, or met by an answer to its old bay.
-fn Car.owes_a_word(self, packet: Packet) -> Bool {
+pub fn Car.owes_a_word(self, packet: Packet) -> Bool {
   @has_decoded() and @may_relay() and packet.moved_in is some(slot) and slot > @spoke_in
 }
 
@@ -378,7 +373,7 @@ fn Car.hear_of(edit self, manifest: Manifest, now: Slot) {
 }
 
 // It can pay for all of a mixture without touching its reserve.
-fn Car.may_relay(self) -> Bool {
+pub fn Car.may_relay(self) -> Bool {
   reserve = if @has_decoded() { 0 } else { @budget / reserve_share }
   @budget - @spent - @mixture_cost >= reserve
 }
@@ -437,7 +432,7 @@ pub fn Car.take_turn(edit self, now: Slot, edit rng: Rng) -> Packet? {
 
 // Pays for that many packets, which cost that much in all. A car that isn't collecting counts them
 // as announcements, and falls silent once it has made enough.
-fn Car.record_sent(edit self, packets: Size, cost: Size) {
+pub fn Car.record_sent(edit self, packets: Size, cost: Size) {
   proved require cost <= @budget - @spent
 
   @spent += cost
@@ -458,43 +453,4 @@ fn Car.need(self) -> Frozen<Need>? {
   download = try @download
   if not @is_collecting() { return none }
   Frozen.of(Need { page: download.wanted, held: download.progress() })
-}
-
-// It would send a mixture if it got a turn.
-pub fn Car.has_offer(self) -> Bool { @neighbors.entries.any(entry => @can_help(entry.need.value)) }
-
-fn Car.can_help(self, need: Need) -> Bool {
-  @may_relay() and @download is some(download) and need.is_helped_by(download)
-}
-
-// Hearing this report would make it start on a version, or change what it's going to send.
-pub fn Car.is_stirred_by(self, report: Packet) -> Bool {
-  match @standing_of(report) {
-    :ignored => false
-    :behind => @can_help(Need.everything()) or @owes_a_word(report)
-    :ahead(_) => true
-    :level => @timer.only_for == report.sender
-      or (report.need is some(need) and @can_help(need.value))
-      or @starts_asking(report)
-  }
-}
-
-// How many more reports it will send, if it sends no mixture and nothing stirs it.
-pub fn Car.reports_left(self) -> Size {
-  claim @spent + result <= @budget
-  claim if @is_taking_part() and not @has_decoded() { @spent + result == @budget }
-
-  if @timer.due is none { return 0 }
-  if @is_collecting() { return @budget - @spent }
-  min(max(@announcements - @announced, 1), @budget - @spent)
-}
-
-// Pays for all of those reports at once, and returns how many there were.
-pub fn Car.send_last_reports(edit self) -> Size {
-  claim result == (old self).reports_left() and @spent == old @spent + result
-  claim @download == old @download and @budget == old @budget and @mixture_cost == old @mixture_cost
-
-  count = @reports_left()
-  @record_sent(count, count)
-  count
 }

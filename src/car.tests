@@ -481,7 +481,8 @@ test "a moved car is sent a report even if a crowd pushes it out of the table" {
     _ = car.hear_answered(arrival.speak(201), source, 201)
   }
 
-  expect not car.has_offer() and car.talk_alone() == [232]
+  var rng = random.new(1)
+  expect car.neighbors.choose(source, edit rng) is none and car.talk_alone() == [232]
 }
 
 test "no report is owed to an arrival, to a car that could have heard, or by one that can't relay" {

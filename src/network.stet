@@ -1,16 +1,18 @@
 // Runs the transmitter and every car, slot by slot, until the last move has been made and nobody
 // has anything more to send.
 import random { Rng }
-import ./car { Car, MixtureCost }
+import ./car { Car, MixtureCost, Packet }
 import ./lot { Lot, Move }
+import ./neighbors { Need }
 import ./numbers { CarId, Slot }
 import ./outcome { CarOutcome, Fate, Outcome, Traffic }
 import ./page { ByteCount }
 import ./radio { Conditions, Radio }
-import ./stall
 import ./timesheet { Timesheet }
 import ./transmitter { Transmitter }
 import ./update { Download, Manifest, Release }
+
+part stall
 
 pub data Settings {
   conditions: Conditions,
@@ -39,7 +41,7 @@ pub type Network {
   traffic: List<Traffic>,
   transmitter_traffic: Traffic,
   timesheet: Timesheet,
-  recent_reports: Size,  // How many have been sent since it last looked for a stall.
+  stall_watch: StallWatch,
 }
   claim every index, release in @releases { release.version == index + 1 }
 
@@ -193,7 +195,7 @@ fn Network.new(lot: Lot, updates: [List<u8>], settings: Settings, moves: [Move] 
     traffic: List.filled(car_count, Traffic {}),
     transmitter_traffic: Traffic {},
     timesheet: Timesheet.new(settings.release_gap, updates.size, car_count),
-    recent_reports: 0,
+    stall_watch: StallWatch {},
   }
 }
 
@@ -230,32 +232,8 @@ fn Network.step(edit self) -> Bool {
   // This comes last, so that no car passes on a mixture in the slot that it arrives in.
   if @is_transmitter_needed() { @run_transmitter() }
   @now += 1
-
-  // Looking for a stall can cost as much as a report from every car, so it's done no more often.
-  if @recent_reports >= @radio.lot.present.size {
-    @recent_reports = 0
-    if @is_stalled() { @count_last_reports() }
-  }
-
+  @end_if_stalled()
   true
-}
-
-// Nothing is left to happen but reports that change nothing.
-fn Network.is_stalled(self) -> Bool {
-  @next_release() is none
-    and @next_move() is none
-    and not @is_transmitter_needed()
-    and stall.is_stalled(@cars, @radio)
-}
-
-// Ends a run that has stalled, with the outcome that it would have had slot by slot.
-fn Network.count_last_reports(edit self) {
-  claim @leaves_the_gone_alone(old self)
-
-  for id in @radio.lot.present {
-    @traffic[id].reports += @cars[id].send_last_reports()
-    @turns[id] = none
-  }
 }
 
 fn Network.next_release(self) -> Slot? {
@@ -364,7 +342,7 @@ fn Network.give_turn(edit self, sender: CarId) {
   edit traffic = @traffic[sender]
   if packet.offer is none {
     traffic.reports += 1
-    @recent_reports += 1
+    @stall_watch.count_report()
   } else {
     traffic.count_mixture(listeners.size, stored)
     if packet.need is not none { traffic.early += 1 }
