@@ -303,17 +303,9 @@ fn Network.run_transmitter(edit self) {
   edit transmitter = @transmitter else panic("a version has been released")
   coded = transmitter.broadcast(edit @rng)
   listeners = @radio.send_from_transmitter(edit @rng)
-  var stored: Size = 0
-  for id in listeners {
-    if @cars[id].hear_mixture(coded, @now) {
-      stored += 1
-      record_decoding(edit @timesheet, id, @cars[id], @releases, @now)
-    }
-
-    @turns[id] = @cars[id].next_turn()
-  }
-
-  @transmitter_traffic.count_mixture(listeners.size, stored)
+  @transmitter_traffic.count_mixture(listeners.size)
+  is_stored = @deliver(listeners, (edit listener, now) => listener.hear_mixture(coded, now))
+  if is_stored { @transmitter_traffic.mark_useful() }
 }
 
 fn Network.give_turn(edit self, sender: CarId) {
@@ -329,24 +321,32 @@ fn Network.give_turn(edit self, sender: CarId) {
   @turns[sender] = @cars[sender].next_turn()
   packet = sent else return
   listeners = @radio.send(sender, @now, edit @rng)
-  var stored: Size = 0
+  edit traffic = @traffic[sender]
+  if packet.offer is none {
+    traffic.reports += 1
+    @stall_watch.count_report()
+  } else {
+    traffic.count_mixture(listeners.size)
+    if packet.need is not none { traffic.early += 1 }
+  }
+
+  is_stored = @deliver(listeners, (edit listener, now) => listener.hear(packet, now))
+  if is_stored { @traffic[sender].mark_useful() }
+}
+
+// Has each listener hear a packet, and returns whether any of them stored a mixture from it.
+inline fn Network.deliver(edit self, listeners: [CarId], hear: fn(edit Car, Slot) -> Bool) -> Bool {
+  var is_stored = false
   for id in listeners {
-    if @cars[id].hear(packet, @now) {
-      stored += 1
+    if hear(edit @cars[id], @now) {
+      is_stored = true
       record_decoding(edit @timesheet, id, @cars[id], @releases, @now)
     }
 
     @turns[id] = @cars[id].next_turn()
   }
 
-  edit traffic = @traffic[sender]
-  if packet.offer is none {
-    traffic.reports += 1
-    @stall_watch.count_report()
-  } else {
-    traffic.count_mixture(listeners.size, stored)
-    if packet.need is not none { traffic.early += 1 }
-  }
+  is_stored
 }
 
 // The car has just stored a mixture, which may have been the last that it needed.

@@ -41,10 +41,19 @@ pub fn Fate.time(self) -> Slot? {
   if self is :decoded(time) { time } else { none }
 }
 
-pub fn Traffic.count_mixture(edit self, heard: Size, stored: Size) {
+// A mixture that has just been sent is useless until some listener stores it.
+pub fn Traffic.count_mixture(edit self, listener_count: Size) {
   claim @mixtures() == (old self).mixtures() + 1 and @reports == old @reports
 
-  if stored > 0 { @useful += 1 } else if heard > 0 { @redundant += 1 } else { @unheard += 1 }
+  if listener_count > 0 { @redundant += 1 } else { @unheard += 1 }
+}
+
+// A listener has stored the mixture that was counted last.
+pub fn Traffic.mark_useful(edit self) {
+  claim @mixtures() == (old self).mixtures() and @reports == old @reports
+
+  @redundant -= 1
+  @useful += 1
 }
 
 pub fn Traffic.useless(self) -> Int { @redundant + @unheard }
