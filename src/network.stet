@@ -207,10 +207,27 @@ fn Network.step(edit self) -> Bool {
   claim result or @moves_made == @moves.size
 
   @now = @next_busy_slot() else return false
+  @release_due_versions()
+  @make_due_moves()
+  @share_the_air()
+
+  // This follows the cars, so that none passes on a mixture in the slot that it arrives in.
+  if @is_transmitter_needed() { @run_transmitter() }
+  @now += 1
+  @end_if_stalled()
+  true
+}
+
+fn Network.release_due_versions(edit self) {
   while @next_release() == @now {
     @transmitter = Transmitter.new(@releases[@released], @settings.block_size)
     @released += 1
   }
+}
+
+fn Network.make_due_moves(edit self) {
+  claim @leaves_the_gone_alone(old self)
+  claim @final_car_count() == (old self).final_car_count()
 
   while @next_move() == @now {
     invariant @leaves_the_gone_alone(old self)
@@ -218,6 +235,11 @@ fn Network.step(edit self) -> Bool {
 
     @make_move()
   }
+}
+
+// The cars that want this slot try for it in random order, and each gets it if the air is clear.
+fn Network.share_the_air(edit self) {
+  claim @leaves_the_gone_alone(old self)
 
   var contenders = List<CarId>()
   for id in @radio.lot.present {
@@ -228,12 +250,6 @@ fn Network.step(edit self) -> Bool {
   for id in contenders {
     if @radio.is_clear(id, @now) { @give_turn(id) }
   }
-
-  // This comes last, so that no car passes on a mixture in the slot that it arrives in.
-  if @is_transmitter_needed() { @run_transmitter() }
-  @now += 1
-  @end_if_stalled()
-  true
 }
 
 fn Network.next_release(self) -> Slot? {
