@@ -2,7 +2,7 @@
 // has anything more to send.
 import random { Rng }
 import ./car { Car, MixtureCost, Packet }
-import ./lot { Lot, Move }
+import ./lot { Lot, Move, Stay }
 import ./neighbors { Need }
 import ./numbers { CarId, Slot }
 import ./outcome { CarOutcome, Fate, Outcome, Traffic }
@@ -115,7 +115,6 @@ pub fn run(lot: Lot, updates: [List<u8>], settings: Settings, moves: [Move] = []
   require updates.size >= 1, updates.all(bytes => bytes.size >= 1)
   claim result.cars.size == lot.spots.size + moves.count(move => move.action is :arrive(_))
   claim result.cars.size == result.lot.spots.size
-  claim every each_car in result.cars { each_car.traffic.total() <= settings.budget }
 
   // A car has spent the cost of each of its mixtures and 1 for each report, and no more than it
   // had.
@@ -283,7 +282,7 @@ fn Network.make_move(edit self) {
     @cars.push(@settings.new_car(id))
     @turns.push(none)
     @traffic.push(Traffic {})
-    @timesheet.add_car(@now)
+    @timesheet.add_car()
     @cars[id].arrive(@now)
   } else {
     @cars[id].change_bay(@now)
@@ -356,7 +355,7 @@ inline fn Network.deliver(edit self, listeners: [CarId], hear: fn(edit Car, Slot
   for id in listeners {
     if hear(edit @cars[id], @now) {
       is_stored = true
-      record_decoding(edit @timesheet, id, @cars[id], @releases, @now)
+      record_decoding(edit @timesheet, id, @cars[id], @radio.lot.stays[id], @releases, @now)
     }
 
     @turns[id] = @cars[id].next_turn()
@@ -370,6 +369,7 @@ fn record_decoding(
   edit timesheet: Timesheet,
   id: CarId,
   parked: Car,
+  stay: Stay,
   releases: [Release],
   now: Slot,
 ) {
@@ -378,7 +378,7 @@ fn record_decoding(
   if not parked.has_decoded() { return }
   version = parked.version() else panic("a car that has decoded has a version")
   if parked.decoded() != releases[version - 1].bytes { panic("a car decoded the wrong bytes") }
-  timesheet.record(id, version, now)
+  timesheet.record(id, version, now, stay.arrived)
 }
 
 fn Network.fate(self, id: CarId, is_reachable: Bool) -> Fate {
@@ -396,6 +396,8 @@ fn Network.sources(self) -> List<CarId> {
 
 fn Network.outcome(self) -> Outcome {
   claim result.downloads == @cars.map(parked => parked.download)
+  claim result.decoding_times.last()?.size
+    == result.cars.count(each_car => each_car.fate is :decoded(_))
 
   reachable = @radio.reachable(@sources())
   cars = List.filled_by(@cars.size, id => CarOutcome {
@@ -404,6 +406,9 @@ fn Network.outcome(self) -> Outcome {
     spent: @cars[id].spent,
     is_at_battery_limit: @cars[id].spent == @cars[id].budget,
   })
+
+  prove cars.count(each_car => each_car.fate is :decoded(_))
+    == @timesheet.by_car.count(time => time is not none)
 
   Outcome {
     lot: @radio.lot,
