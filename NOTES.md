@@ -28,7 +28,7 @@
 - A layout draws a bay with `#`, `.` or a space. So a blank line is a row with no bays, which still
   counts toward `--front-rows`.
 - The transmitter has its own frequency and no budget. It sends one mixture of the newest version
-  released in each slot in which some car that stands in the front rows hasn't decoded that version.
+  released in each slot in which some car that can hear it hasn't decoded that version.
 - A car drops an old version as soon as it hears the transmitter, or a neighbor, that has some of a newer
   one, and asks for that at once. It ignores a neighbor that has only asked for the newer one.
 - A car that stores a mixture starts to ask. If it stops getting mixtures, it asks again after 32 slots,
@@ -36,10 +36,10 @@
 - If a decoded car still has announcements to make, a mixture that was meant for it only brings the next
   one forward.
 - A car remembers 64 neighbors. One that it forgets is remembered again when it next asks.
-- A car that has just arrived or been moved forgets its neighbors, and its gaps begin again at 32 slots.
-  If it's partway through a version, even with nothing stored, it asks. If it has no version, it announces
-  that as often as a decoded car would. Until it starts on one, it and its neighbors act as if it had
-  decoded a version older than any, but neighbors with no version ignore it.
+- When a car arrives or is moved, its gaps begin again at 32 slots. If it's partway through a version,
+  even with nothing stored, it asks. If it has no version, it announces that as often as a decoded car
+  would. Until it starts on one, it and its neighbors act as if it had decoded a version older than any,
+  but neighbors with no version ignore it.
 - Nobody is told that a neighbor has gone.
 - A run ends when the last move has been made and nobody has anything more to send. There's no time
   limit, so a loss rate just under 1 makes a long run.
