@@ -228,12 +228,7 @@ fn Network.make_due_moves(edit self) {
   claim @leaves_the_gone_alone(old self)
   claim @final_car_count() == (old self).final_car_count()
 
-  while @next_move() == @now {
-    invariant @leaves_the_gone_alone(old self)
-    invariant @final_car_count() == (old self).final_car_count()
-
-    @make_move()
-  }
+  while @next_move() == @now { @make_move() }
 }
 
 // The cars that want this slot try for it in random order, and each gets it if the air is clear.
